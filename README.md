@@ -1,0 +1,2 @@
+# Remembered Picks
+Reranks a picker's candidates from what its user chose after typing similar queries.
