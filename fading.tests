@@ -1,0 +1,49 @@
+fn hour(n: Int) -> Time { Time.of(Moment.epoch() + 1h * n, 100h) }
+
+test "a pick loses half its weight in each half-life, whenever it was made" {
+  start = each(-250, -1, 0, 37, 99)
+  count = Count.of_one_pick(hour(start))
+  expect count.weight_at(hour(start)) == one_pick
+  expect count.weight_at(hour(start + 100)) == one_pick / 2
+  expect count.weight_at(hour(start + 300)) == one_pick / 8
+  expect count.weight_at(hour(start + 10_000)) == 0
+}
+
+test "a pick fades steadily, and within 7% of an exponential" {
+  for start in 0..100 {
+    count = Count.of_one_pick(hour(start))
+    for age in 1..250 {
+      weight = count.weight_at(hour(start + age))
+      expect weight < count.weight_at(hour(start + age - 1))
+      expect 0.93 < F64(weight) / F64(one_pick) / 0.5.pow(F64(age) / 100.0) < 1.07
+    }
+  }
+}
+
+test "picks add up, each faded by its own age" {
+  count = Count.of_one_pick(hour(30)).with_pick(hour(130)).with_pick(hour(230))
+  expect count.weight_at(hour(230)) == one_pick / 4 + one_pick / 2 + one_pick
+}
+
+test "a pick from far in the future weighs nothing now" {
+  expect Count.of_one_pick(hour(10_000)).weight_at(hour(0)) == 0
+}
+
+test "a pick still counts if the clock is set back a little" {
+  expect Count.of_one_pick(hour(100)).weight_at(hour(99)) == one_pick
+}
+
+test "a count only takes picks from its own period and the next sixteen" {
+  count = Count.of_one_pick(hour(50))
+  expect count.can_take_pick(hour(0)) and count.can_take_pick(hour(1699))
+  expect not count.can_take_pick(hour(-1)) and not count.can_take_pick(hour(1700))
+}
+
+test "a count at its greatest weight stays there" {
+  expect Count { weight: max_weight, period: 0 }.with_pick(hour(0)).weight == max_weight
+}
+
+test "a fresh pick weighs the same at any moment" (moment: Moment, half_life: HalfLife) {
+  now = Time.of(moment, half_life)
+  expect Count.of_one_pick(now).weight_at(now) == one_pick
+}
