@@ -1,0 +1,38 @@
+fn share(a: Str, b: Str) -> Int { Prompt.of(a, "").share_with(Prompt.of(b, "")) }
+
+test share {
+  "fi", "fi"    => 1000
+  "", ""        => 1000
+  "fi", "fil"   => 375
+  "fi", "file"  => 300
+  "file", "fi"  => 300
+  "", "file"    => 100
+  "fil", "fin"  => 0
+  "ile", "file" => 0
+}
+
+test "case, outer spaces and the encoding of accents don't matter" {
+  expect share(" Git ", "git") == full_share
+  expect share("CAFÉ", "cafe\u{301}") == full_share
+}
+
+test "lengths are counted in characters, and an accent is one of its own" {
+  expect share("ок", "окно") == share("fi", "file")
+  expect share("фа", "файл") == share("fi", "files")
+}
+
+test "a character that's still being composed is a prefix of the finished one" {
+  expect share("하", "한") == 375
+  expect share("cafe", "café") == 416
+}
+
+test "a pick counts a quarter as much in another context" {
+  expect Prompt.of("fi", "editor").share_with(Prompt.of("fi", "terminal")) == 250
+  expect Prompt.of("fi", "editor").share_with(Prompt.of("file", "terminal")) == 75
+}
+
+test "sharing is the same both ways, and a longer query gets less" (query: Text, more: Text) {
+  longer = query + more
+  expect share(query, longer) == share(longer, query)
+  expect share(query, longer) == full_share or share(query, longer) <= full_share / 2
+}
