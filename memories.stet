@@ -1,0 +1,71 @@
+// Keeps a bounded number of memories, each of which counts the picks of one item at one prompt.
+import ./fading { Count, Time, Weight, max_weight }
+import ./prompts { Prompt, full_share }
+
+pub type Limit = Int where it >= 1
+
+pub data Memory { item: Text, prompt: Prompt, picks: Count }
+
+pub type Memories { pub readonly limit: Limit, pub readonly all: List<Memory> }
+  claim @all.size <= @limit
+
+pub fn Memories.new(limit: Limit) -> Memories { Memories { limit, all: [] } }
+
+pub fn Memories.record(edit self, item: Str, prompt: Prompt, at: Time) {
+  if @all.find_where(memory => memory.can_take_pick(item, prompt, at)) is some(index) {
+    @all[index].picks = @all[index].picks.with_pick(at)
+    return
+  }
+
+  if @all.size < @limit {
+    @all.push(Memory { item, prompt, picks: Count.of_one_pick(at) })
+    return
+  }
+
+  index = most_expendable(@all, item, prompt, at)
+
+  // If every memory supports this item, dropping one could cost it more than the pick adds. So the
+  // new memory takes over the old one's picks.
+  picks = if @all[index].supports(item, prompt) {
+    @all[index].picks.with_pick(at)
+  } else {
+    Count.of_one_pick(at)
+  }
+
+  @all[index] = Memory { item, prompt, picks }
+}
+
+// Returns the weight of picks behind each item at this prompt. One that's left out has none.
+pub fn Memories.support(self, prompt: Prompt, now: Time) -> Map<Text, Weight> {
+  var support = Map<Text, Weight>()
+  for memory in @all {
+    lent = memory.weight_for(prompt, now)
+    if lent > 0 {
+      support[memory.item] = min((support.get(memory.item) else 0) + lent, max_weight)
+    }
+  }
+
+  support
+}
+
+// Finds the memory that weighs least, sparing those that support the item that's being picked.
+fn most_expendable(all: [Memory], item: Str, prompt: Prompt, at: Time) -> Int {
+  require not all.is_empty()
+
+  all.find_min_by(memory => {
+    (memory.supports(item, prompt), memory.picks.weight_at(at), memory.picks.period)
+  }) else panic("a list that isn't empty has a least item")
+}
+
+fn Memory.can_take_pick(self, item: Str, prompt: Prompt, at: Time) -> Bool {
+  @item == item and @prompt == prompt and @picks.can_take_pick(at)
+}
+
+fn Memory.supports(self, item: Str, prompt: Prompt) -> Bool {
+  @item == item and @prompt.share_with(prompt) > 0
+}
+
+fn Memory.weight_for(self, prompt: Prompt, now: Time) -> Weight {
+  share = @prompt.share_with(prompt)
+  if share == 0 { 0 } else { @picks.weight_at(now) * share / full_share }
+}

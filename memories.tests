@@ -1,0 +1,83 @@
+import ./fading { one_pick }
+
+// The half-life is a day.
+fn day(n: Int) -> Time { Time.of(Moment.epoch() + 24h * n, 24h) }
+
+fn Memories.pick(edit self, query: Str, item: Str, on_day: Int, times: Int = 1) {
+  for _ in 0..times { @record(item, Prompt.of(query, ""), day(on_day)) }
+}
+
+fn Memories.weight(self, query: Str, item: Str, on_day: Int) -> Int {
+  @support(Prompt.of(query, ""), day(on_day)).get(item) else 0
+}
+
+fn Memories.items(self) -> List<Text> { @all.map(memory => memory.item).sorted() }
+
+test "repeating a pick strengthens one memory" {
+  var memories = Memories.new(9)
+  memories.pick("fi", "find", on_day: 0, times: 4)
+  memories.pick("fi", "find", on_day: 1)
+  expect memories.all.size == 1 and memories.weight("fi", "find", on_day: 1) == 3 * one_pick
+}
+
+test "an item's support adds up its shares from related queries" {
+  var memories = Memories.new(9)
+  for query in ["f", "fil", "fin", "zoom"] { memories.pick(query, "find", on_day: 0) }
+  expect memories.weight("fil", "find", on_day: 0) == one_pick + one_pick / 4
+  expect memories.weight("fil", "file", on_day: 0) == 0
+}
+
+test "when it's full, a one-off goes before an older habit" {
+  var memories = Memories.new(2)
+  memories.pick("a", "habit", on_day: 0, times: 8)
+  memories.pick("b", "one-off", on_day: 1)
+  memories.pick("c", "new", on_day: 2)
+  expect memories.items() == ["habit", "new"]
+}
+
+test "when it's full, a habit that has faded goes before a recent one-off" {
+  var memories = Memories.new(2)
+  memories.pick("b", "one-off", on_day: 5)
+  memories.pick("a", "habit", on_day: 0, times: 8)
+  memories.pick("c", "new", on_day: 5)
+  expect memories.items() == ["new", "one-off"]
+}
+
+test "of memories that have faded to nothing, the oldest goes" {
+  var memories = Memories.new(2)
+  memories.pick("a", "old", on_day: 100)
+  memories.pick("b", "older", on_day: 0)
+  memories.pick("c", "new", on_day: 200)
+  expect memories.items() == ["new", "old"]
+}
+
+test "a pick doesn't push out a memory that supports it" {
+  var memories = Memories.new(2)
+  memories.pick("fil", "find", on_day: 0, times: 8)
+  memories.pick("z", "zoom", on_day: 0, times: 9)
+  memories.pick("fi", "find", on_day: 0)
+  expect memories.weight("fi", "find", on_day: 0) == 4 * one_pick
+}
+
+test "if every memory supports a pick, the new one takes over the weakest" {
+  var memories = Memories.new(1)
+  memories.pick("fil", "find", on_day: 0, times: 8)
+  memories.pick("fi", "find", on_day: 0)
+  expect memories.all.size == 1 and memories.weight("fi", "find", on_day: 0) == 9 * one_pick
+}
+
+test "a pick that's reported late counts from when it was made" {
+  var memories = Memories.new(9)
+  memories.pick("fi", "find", on_day: 2)
+  memories.pick("fi", "find", on_day: 0)
+  expect memories.weight("fi", "find", on_day: 2) == one_pick + one_pick / 4
+}
+
+test "a pick that's dated years ahead doesn't spoil a habit, and is the first to go" {
+  var memories = Memories.new(2)
+  memories.pick("fi", "find", on_day: 0, times: 8)
+  memories.pick("fi", "find", on_day: 9000, times: 20)
+  memories.pick("z", "zoom", on_day: 1)
+  expect memories.weight("fi", "find", on_day: 1) == 4 * one_pick
+  expect memories.all.all(memory => memory.picks.period <= 1)
+}
