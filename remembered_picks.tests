@@ -1,0 +1,80 @@
+fn day(n: Int) -> Moment { Moment.from_seconds(1_800_000_000) + 24h * n }
+
+fn scored(pairs: [(Str, Int)]) -> List<Candidate> {
+  pairs.map(((id, score)) => Candidate { id, score })
+}
+
+fn commands() -> List<Candidate> { scored([("file", 90), ("filter", 80), ("find", 65)]) }
+
+fn Picks.repeat(edit self, times: Int, query: Str, item: Str, context: Str = "", on_day: Int = 0) {
+  for _ in 0..times { @pick(query, item, context, day(on_day)) }
+}
+
+fn Picks.shown(edit self, query: Str, context: Str = "", on_day: Int = 0) -> Text {
+  @rerank(query, commands(), context, day(on_day)).map(candidate => candidate.id).join(" ")
+}
+
+test "with no picks, candidates go by score, and those that tie keep their order" {
+  var picks = Picks.new()
+  candidates = scored([("b", 1), ("c", 2), ("a", 1), ("d", -3)])
+  expect picks.rerank("", candidates, "", day(0))
+    == scored([("c", 2), ("b", 1), ("a", 1), ("d", -3)])
+  expect picks.rerank("", [], "", day(0)).is_empty()
+}
+
+test "the third result rises as it's picked" {
+  var picks = Picks.new()
+  expect picks.shown("fi") == "file filter find"
+  picks.repeat(1, "fi", "find")
+  expect picks.shown("fi") == "file find filter"
+  picks.repeat(3, "fi", "find")
+  expect picks.shown("fi") == "find file filter"
+  expect picks.memory_count() == 1
+}
+
+test "a habit carries over to shorter and longer queries, and to no others" {
+  var picks = Picks.new()
+  picks.repeat(9, "fi", "find")
+  expect picks.shown(each("f", "FIN")) == "find file filter"
+  expect picks.shown("") == "file find filter"
+  expect picks.shown(each("i", "fo")) == "file filter find"
+}
+
+test "each context prefers its own habit, and a new one borrows from the others" {
+  var picks = Picks.new()
+  picks.repeat(9, "fi", "find", context: "editor")
+  picks.repeat(4, "fi", "filter", context: "table")
+  expect picks.shown("fi", context: "editor") == "find filter file"
+  expect picks.shown("fi", context: "table") == "filter find file"
+  expect picks.shown("fi", context: "chart") == "filter find file"
+}
+
+test "a new habit replaces an old one, and both fade in the end" {
+  var picks = Picks.new()
+  picks.repeat(40, "fi", "find")
+  picks.repeat(3, "fi", "filter", on_day: 56)
+  expect picks.shown("fi", on_day: 56) == "filter find file"
+  expect picks.shown("fi", on_day: 400) == "file filter find"
+}
+
+test "a picked item that isn't a candidate doesn't appear" {
+  var picks = Picks.new()
+  picks.repeat(9, "fi", "finish")
+  expect picks.shown("fi") == "file filter find"
+}
+
+test "candidates that share an id all come back, and all rise" {
+  var picks = Picks.new()
+  picks.repeat(1, "", "a")
+  expect picks.rerank("", scored([("a", 1), ("b", 9), ("a", 2), ("a", 1)]), "", day(0))
+    == scored([("a", 2), ("a", 1), ("a", 1), ("b", 9)])
+}
+
+test "the greatest and least scores and points don't overflow" {
+  most = Int.max_value()
+  least = Int.min_value()
+  var picks = Picks.new(Settings { pick_points: most })
+  picks.repeat(9, "", "low")
+  expect picks.rerank("", scored([("high", most), ("low", least)]), "", day(0))
+    == scored([("low", least), ("high", most)])
+}
