@@ -11,3 +11,13 @@
 4. There are never more memories than the limit.
 5. The top result doesn't change until another has clearly overtaken it, and then it does.
 6. What I keep picking rises, and what I stop picking fades.
+
+## Other rules
+- A lead doesn't fade. A leader whose picks have faded stays first for as long as it's within the margin of the best candidate.
+- A leader that's missing from a list loses the lead to that list's first candidate. An empty list changes nothing.
+- Candidates that tie keep the caller's order. Those that share an id all come back, and each gets that id's credit.
+- Queries are compared without regard to case, outer whitespace or how an accent is encoded. An accent counts as a character of its own. Ids and contexts are compared exactly.
+- A pick joins an existing memory only if it's from the same half-life as that memory's latest pick or one of the next 16, counting half-lives from 1970. Otherwise it starts another, so that a late report or a wrong clock doesn't spoil a habit.
+- A memory that's dated in the future fades with its distance from now, after a grace of up to one half-life.
+- If the memory is full and every memory supports the item being picked, the new one takes over the picks of the weakest.
+- A memory, and an item's total support, stop growing at about a billion fresh picks.

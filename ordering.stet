@@ -16,9 +16,32 @@ pub fn total(score: Int, support: Weight, pick_points: Points) -> i128 {
   i128(score) * point + i128(pick_points) * support.isqrt()
 }
 
-// Returns the indexes of the totals, highest first. Those that tie keep their order.
-pub fn order(totals: [i128]) -> List<Int> {
+// Returns the index of the candidate that goes first. That's the leader, unless it's missing or
+// has been beaten by more than the margin. There's a total for each candidate.
+pub fn front(candidates: [Candidate], totals: [i128], leader: Text?, margin: Points) -> Int {
+  require 0 < candidates.size == totals.size
+
+  var best = 0
+  var held: Int? = none
+  for index, candidate in candidates {
+    if totals[index] > totals[best] { best = index }
+    if candidate.id == leader and (held is not some(other) or totals[index] > totals[other]) {
+      held = index
+    }
+  }
+
+  if held is some(index) and totals[best] <= totals[index] + i128(margin) * point { return index }
+  best
+}
+
+// Returns the indexes of the totals, with `first` and then the rest from highest to lowest. Those
+// that tie keep their order.
+pub fn order(totals: [i128], first: Int) -> List<Int> {
   var indexes = List.filled_by(totals.size, index => index)
-  indexes.sort_with((a, b) => totals[a] > totals[b])
+  indexes.sort_with((a, b) => goes_before(totals, first, a, b))
   indexes
+}
+
+fn goes_before(totals: [i128], first: Int, a: Int, b: Int) -> Bool {
+  b != first and (a == first or totals[a] > totals[b] or (totals[a] == totals[b] and a < b))
 }

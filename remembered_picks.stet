@@ -5,6 +5,7 @@
 pub module
 
 import ./fading { Time }
+import ./leaders { Leaders }
 import ./memories { Memories }
 import ./ordering
 import ./prompts { Prompt }
@@ -19,22 +20,33 @@ pub type Candidate = ordering.Candidate
 
 // Points are in the units of the caller's scores. The defaults suit scores from 0 to about 100.
 pub data Settings {
-  // The most memories to keep. Each counts the picks of one item, for one query and context.
+  // The most memories to keep. Each counts the picks of one item, for one query and context. It's
+  // also the most leaders to keep.
   limit: Limit = 1000,
   // How long a pick takes to lose half its weight.
   half_life: HalfLife = 24h * 14,
   // What one fresh pick adds to an item's score. Four add twice as much, and nine three times.
   pick_points: Points = 20,
+  // A challenger has to beat the leader by more than this to take its place.
+  lead_margin: Points = 10,
 }
 
 // What one user has picked.
-pub type Picks { half_life: HalfLife, pick_points: Points, memories: Memories }
+pub type Picks {
+  half_life: HalfLife,
+  pick_points: Points,
+  lead_margin: Points,
+  memories: Memories,
+  leaders: Leaders,
+}
 
 pub fn Picks.new(settings: Settings = Settings {}) -> Picks {
   Picks {
     half_life: settings.half_life,
     pick_points: settings.pick_points,
+    lead_margin: settings.lead_margin,
     memories: Memories.new(settings.limit),
+    leaders: Leaders.new(settings.limit),
   }
 }
 
@@ -46,18 +58,24 @@ pub fn Picks.pick(edit self, query: Str, item: Str, context: Str, at: Moment) {
   @memories.record(item, Prompt.of(query, context), Time.of(at, @half_life))
 }
 
-// Returns the same candidates with the same scores, best first.
+// Returns the same candidates with the same scores, best first. The one that comes first is
+// remembered as the leader for this query and context, and stays first until it's clearly beaten.
 pub fn Picks.rerank(
-  self,
+  edit self,
   query: Str,
   candidates: [Candidate],
   context: Str,
   now: Moment,
 ) -> List<Candidate> {
-  support = @memories.support(Prompt.of(query, context), Time.of(now, @half_life))
+  if candidates.is_empty() { return [] }
+
+  prompt = Prompt.of(query, context)
+  support = @memories.support(prompt, Time.of(now, @half_life))
   totals = candidates.map(candidate => {
     ordering.total(candidate.score, support.get(candidate.id) else 0, @pick_points)
   })
 
-  ordering.order(totals).map(index => candidates[index])
+  first = ordering.front(candidates, totals, @leaders.get(prompt), @lead_margin)
+  @leaders.set(prompt, candidates[first].id)
+  ordering.order(totals, first).map(index => candidates[index])
 }

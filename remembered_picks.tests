@@ -54,7 +54,10 @@ test "a new habit replaces an old one, and both fade in the end" {
   picks.repeat(40, "fi", "find")
   picks.repeat(3, "fi", "filter", on_day: 56)
   expect picks.shown("fi", on_day: 56) == "filter find file"
-  expect picks.shown("fi", on_day: 400) == "file filter find"
+
+  // With both habits gone, "file" is ahead by just the margin, so it takes one more point to lead.
+  expect picks.shown("fi", on_day: 400) == "filter file find"
+  expect picks.rerank("fi", scored([("filter", 80), ("file", 91)]), "", day(400))[0].id == "file"
 }
 
 test "a picked item that isn't a candidate doesn't appear" {
@@ -77,4 +80,56 @@ test "the greatest and least scores and points don't overflow" {
   picks.repeat(9, "", "low")
   expect picks.rerank("", scored([("high", most), ("low", least)]), "", day(0))
     == scored([("low", least), ("high", most)])
+}
+
+fn Picks.first_of(edit self, query: Str, pairs: [(Str, Int)], context: Str = "") -> Text {
+  @rerank(query, scored(pairs), context, day(0))[0].id
+}
+
+test "the leader holds until it's beaten by more than the margin, and then the new one holds" {
+  var picks = Picks.new()
+  expect picks.first_of("q", [("a", 50), ("b", 49)]) == "a"
+  expect picks.first_of("q", [("a", 50), ("b", 60)]) == "a"
+  expect picks.first_of("q", [("a", 50), ("b", 61)]) == "b"
+  expect picks.first_of("q", [("a", 50), ("b", 49)]) == "b"
+}
+
+test "picking two items in turn doesn't swap them back and forth" {
+  var picks = Picks.new()
+  picks.repeat(1, "q", "b")
+  for item in ["a", "a", "b", "b", "a", "a", "b", "b"] {
+    expect picks.first_of("q", [("a", 50), ("b", 50)]) == "b"
+    picks.repeat(1, "q", item)
+  }
+}
+
+test "a leader that's beaten goes where its score puts it" {
+  var picks = Picks.new()
+  expect picks.first_of("q", [("a", 50)]) == "a"
+  expect picks.rerank("q", scored([("a", 50), ("b", 51), ("c", 70)]), "", day(0))
+    == scored([("c", 70), ("b", 51), ("a", 50)])
+}
+
+test "each query and context has its own leader" {
+  var picks = Picks.new()
+  expect picks.first_of("q", [("a", 50)]) == "a"
+  expect picks.first_of("qu", [("a", 50), ("b", 51)]) == "b"
+  expect picks.first_of("q", [("a", 50), ("b", 51)], context: "elsewhere") == "b"
+  expect picks.first_of("Q", [("a", 50), ("b", 51)]) == "a"
+}
+
+test "a leader keeps its place through an empty list, but not through one that it's missing from" {
+  var picks = Picks.new()
+  expect picks.first_of("q", [("a", 50)]) == "a"
+  expect picks.rerank("q", [], "", day(0)).is_empty()
+  expect picks.first_of("q", [("a", 50), ("b", 51)]) == "a"
+  expect picks.first_of("q", [("b", 51)]) == "b"
+  expect picks.first_of("q", [("a", 52), ("b", 51)]) == "b"
+}
+
+test "past the limit, the leader that was shown longest ago is dropped" {
+  var picks = Picks.new(Settings { limit: 2 })
+  for query in ["x", "y", "x", "z"] { expect picks.first_of(query, [("a", 50)]) == "a" }
+  expect picks.first_of("x", [("a", 50), ("b", 51)]) == "a"
+  expect picks.first_of("y", [("a", 50), ("b", 51)]) == "b"
 }

@@ -1,0 +1,21 @@
+// Remembers which item was shown first at each of the prompts that were shown most recently.
+import ./memories { Limit }
+import ./prompts { Prompt }
+
+pub data Leader { prompt: Prompt, item: Text }
+
+// The most recently shown is last.
+pub type Leaders { pub readonly limit: Limit, pub readonly all: List<Leader> }
+  claim @all.size <= @limit
+
+pub fn Leaders.new(limit: Limit) -> Leaders { Leaders { limit, all: [] } }
+
+pub fn Leaders.get(self, prompt: Prompt) -> Text? {
+  @all.first_where(leader => leader.prompt == prompt)?.item
+}
+
+pub fn Leaders.set(edit self, prompt: Prompt, item: Str) {
+  @all.retain(leader => leader.prompt != prompt)
+  if @all.size == @limit { _ = @all.remove(0) }
+  @all.push(Leader { prompt, item })
+}
