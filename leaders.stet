@@ -19,3 +19,5 @@ pub fn Leaders.set(edit self, prompt: Prompt, item: Str) {
   if @all.size == @limit { _ = @all.remove(0) }
   @all.push(Leader { prompt, item })
 }
+
+pub fn Leaders.forget(edit self, item: Str) { @all.retain(leader => leader.item != item) }

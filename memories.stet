@@ -35,6 +35,8 @@ pub fn Memories.record(edit self, item: Str, prompt: Prompt, at: Time) {
   @all[index] = Memory { item, prompt, picks }
 }
 
+pub fn Memories.forget(edit self, item: Str) { @all.retain(memory => memory.item != item) }
+
 // Returns the weight of picks behind each item at this prompt. One that's left out has none.
 pub fn Memories.support(self, prompt: Prompt, now: Time) -> Map<Text, Weight> {
   var support = Map<Text, Weight>()

@@ -79,3 +79,9 @@ pub fn Picks.rerank(
   @leaders.set(prompt, candidates[first].id)
   ordering.order(totals, first).map(index => candidates[index])
 }
+
+// Deletes all that's remembered about an item, for every query and context, and any lead it holds.
+pub fn Picks.forget(edit self, item: Str) {
+  @memories.forget(item)
+  @leaders.forget(item)
+}

@@ -133,3 +133,32 @@ test "past the limit, the leader that was shown longest ago is dropped" {
   expect picks.first_of("x", [("a", 50), ("b", 51)]) == "a"
   expect picks.first_of("y", [("a", 50), ("b", 51)]) == "b"
 }
+
+test "a forgotten item loses its credit everywhere, and the others keep theirs" {
+  var picks = Picks.new()
+  picks.repeat(9, "fi", "find")
+  picks.repeat(9, "f", "find", context: "editor")
+  picks.repeat(4, "fi", "filter")
+  picks.forget("find")
+  expect picks.memory_count() == 1
+  expect picks.shown("fi") == "filter file find"
+  expect picks.shown("f", context: "editor") == "filter file find"
+}
+
+test "a forgotten item loses its lead, and other leaders keep theirs" {
+  var picks = Picks.new()
+  picks.repeat(1, "q", "b")
+  expect picks.first_of("q", [("a", 51), ("b", 50)]) == "b"
+  expect picks.first_of("z", [("c", 50)]) == "c"
+  picks.forget("b")
+  expect picks.first_of("q", [("a", 51), ("b", 50)]) == "a"
+  expect picks.first_of("z", [("a", 51), ("c", 50)]) == "c"
+}
+
+test "forgetting the only item leaves no trace of it" {
+  var picks = Picks.new()
+  picks.repeat(9, "fi", "find")
+  expect picks.shown("fi") == "find file filter"
+  picks.forget("find")
+  expect picks == Picks.new()
+}
