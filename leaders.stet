@@ -1,4 +1,5 @@
 // Remembers which item was shown first at each of the prompts that were shown most recently.
+import bytes { Bytes }
 import ./memories { Limit }
 import ./prompts { Prompt }
 
@@ -7,6 +8,8 @@ pub data Leader { prompt: Prompt, item: Text }
 // The most recently shown is last.
 pub type Leaders { pub readonly limit: Limit, pub readonly all: List<Leader> }
   claim @all.size <= @limit
+
+pub Leaders is Bytes
 
 pub fn Leaders.new(limit: Limit) -> Leaders { Leaders { limit, all: [] } }
 

@@ -1,4 +1,5 @@
 // Keeps a bounded number of memories, each of which counts the picks of one item at one prompt.
+import bytes { Bytes }
 import ./fading { Count, Time, Weight, max_weight }
 import ./prompts { Prompt, full_share }
 
@@ -8,6 +9,8 @@ pub data Memory { item: Text, prompt: Prompt, picks: Count }
 
 pub type Memories { pub readonly limit: Limit, pub readonly all: List<Memory> }
   claim @all.size <= @limit
+
+pub Memories is Bytes
 
 pub fn Memories.new(limit: Limit) -> Memories { Memories { limit, all: [] } }
 

@@ -4,6 +4,7 @@
 
 pub module
 
+import bytes { Bytes }
 import ./fading { Time }
 import ./leaders { Leaders }
 import ./memories { Memories }
@@ -39,6 +40,9 @@ pub type Picks {
   memories: Memories,
   leaders: Leaders,
 }
+
+// Save it with `bytes.encode`, and load it with `bytes.try_decode`. Its settings are saved with it.
+pub Picks is Bytes
 
 pub fn Picks.new(settings: Settings = Settings {}) -> Picks {
   Picks {

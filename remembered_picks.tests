@@ -1,3 +1,5 @@
+import bytes
+
 fn day(n: Int) -> Moment { Moment.from_seconds(1_800_000_000) + 24h * n }
 
 fn scored(pairs: [(Str, Int)]) -> List<Candidate> {
@@ -161,4 +163,32 @@ test "forgetting the only item leaves no trace of it" {
   expect picks.shown("fi") == "find file filter"
   picks.forget("find")
   expect picks == Picks.new()
+}
+
+test "saving and loading keeps the memories, the leaders and the settings" {
+  var picks = Picks.new(Settings { limit: 7, half_life: 1h, pick_points: 30, lead_margin: 2 })
+  picks.repeat(4, "fi", "find", context: "editor")
+  expect picks.first_of("q", [("a", 50)]) == "a"
+  var loaded = bytes.try_decode<Picks>(bytes.encode(picks)) else panic("it should load")
+  expect loaded == picks
+  expect loaded.shown("fi", context: "editor") == "find file filter"
+  expect loaded.first_of("q", [("a", 50), ("b", 51)]) == "a"
+}
+
+test "damaged bytes are either refused or safe to use" {
+  var picks = Picks.new(Settings { limit: 2 })
+  for item in ["file", "find"] { picks.repeat(2, "fi", item) }
+  expect picks.shown("fi") == "file find filter"
+  saved = bytes.encode(picks)
+  for at in 0..saved.size {
+    expect bytes.try_decode<Picks>(saved[..at]) is none
+    for byte in 0..256 {
+      var damaged = copy saved
+      damaged[at] = u8(byte)
+      var loaded = bytes.try_decode<Picks>(damaged) else continue
+      loaded.repeat(1, "f", "filter")
+      expect loaded.rerank("fi", commands(), "", day(0)).size == 3
+      expect loaded.memory_count() <= loaded.memories.limit
+    }
+  }
 }
