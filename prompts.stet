@@ -30,5 +30,7 @@ fn query_share(a: Str, b: Str) -> Share {
 // Adding one to each length lets the empty query share with every other. The halving keeps what
 // was picked for this very query well ahead of what was picked for its neighbors.
 fn prefix_share(prefix: Str, whole: Str) -> Share {
+  require whole.starts_with(prefix)
+
   Int(i128(full_share / 2) * (prefix.char_count() + 1) / (whole.char_count() + 1))
 }

@@ -4,6 +4,8 @@
 
 pub module
 
+must only panic explicitly
+
 import bytes { Bytes }
 import ./fading { Time }
 import ./leaders { Leaders }
@@ -40,11 +42,16 @@ pub type Picks {
   memories: Memories,
   leaders: Leaders,
 }
+  claim every pub method {
+    @memories.limit == old @memories.limit and @leaders.limit == old @leaders.limit
+  }
 
 // Save it with `bytes.encode`, and load it with `bytes.try_decode`. Its settings are saved with it.
 pub Picks is Bytes
 
 pub fn Picks.new(settings: Settings = Settings {}) -> Picks {
+  claim result.limit() == settings.limit and result.memory_count() == 0
+
   Picks {
     half_life: settings.half_life,
     pick_points: settings.pick_points,
@@ -54,7 +61,13 @@ pub fn Picks.new(settings: Settings = Settings {}) -> Picks {
   }
 }
 
-pub fn Picks.memory_count(self) -> Size { @memories.all.size }
+pub fn Picks.memory_count(self) -> Size {
+  claim result <= @limit()
+
+  @memories.all.size
+}
+
+pub fn Picks.limit(self) -> Limit { @memories.limit }
 
 // Records that the user chose an item after typing a query. The context is any tag for where they
 // were, such as the kind of file that was open, or "" if there's none.
@@ -71,6 +84,9 @@ pub fn Picks.rerank(
   context: Str,
   now: Moment,
 ) -> List<Candidate> {
+  claim is_permutation(result, candidates)
+  claim identical(self, Picks { ..old self, leaders: @leaders })
+
   if candidates.is_empty() { return [] }
 
   prompt = Prompt.of(query, context)
@@ -86,6 +102,9 @@ pub fn Picks.rerank(
 
 // Deletes all that's remembered about an item, for every query and context, and any lead it holds.
 pub fn Picks.forget(edit self, item: Str) {
+  claim identical(@memories.all, (old @memories.all).filter(memory => memory.item != item))
+  claim identical(@leaders.all, (old @leaders.all).filter(leader => leader.item != item))
+
   @memories.forget(item)
   @leaders.forget(item)
 }
