@@ -54,6 +54,42 @@ pub fn Count.weight_at(self, now: Time) -> Weight {
   halved(@weight, now.period - @period) * ticks_per_period / (ticks_per_period + now.tick)
 }
 
+// From the time of a pick on, a count weighs at least as much with it as it would have without.
+pub proof fn pick_always_adds_weight(count: Count, at: Time) {
+  claim every now: Time {
+    if at.period <= now.period { count.with_pick(at).weight_at(now) >= count.weight_at(now) }
+  } by {
+    if at.period <= now.period { pick_adds_weight(count, at, now) }
+  }
+}
+
+proof fn pick_adds_weight(count: Count, at: Time, now: Time) {
+  require at.period <= now.period
+  claim count.with_pick(at).weight_at(now) >= count.weight_at(now)
+
+  spec gap = max(at.period - count.period, 0)
+  spec next = count.with_pick(at)
+  spec carried = halved(count.weight, gap)
+  prove carried <= next.weight
+  if next.period > now.period {
+    halving_keeps_order(carried, next.weight, next.period - now.period - 1)
+  } else {
+    spec rest = now.period - next.period
+    halvings_add_up(count.weight, gap, rest)
+    halving_keeps_order(carried, next.weight, rest)
+  }
+}
+
+proof fn halving_keeps_order(less: Weight, more: Weight, times: Size) {
+  require less <= more
+  claim halved(less, times) <= halved(more, times)
+}
+
+proof fn halvings_add_up(weight: Weight, first: Size, second: Size) {
+  require first + second <= 1 << 55
+  claim halved(halved(weight, first), second) == halved(weight, first + second)
+}
+
 fn pick_weight(at: Time) -> Weight { one_pick / ticks_per_period * (ticks_per_period + at.tick) }
 
 fn halved(weight: Weight, times: Size) -> Weight {

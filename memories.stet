@@ -15,7 +15,18 @@ pub Memories is Bytes
 pub fn Memories.new(limit: Limit) -> Memories { Memories { limit, all: [] } }
 
 pub fn Memories.record(edit self, item: Str, prompt: Prompt, at: Time) {
+  // Whichever memory is discarded, the item loses no support at this prompt, and no other gains
+  // any.
+  claim every now: Time, id: Text {
+    if at.period <= now.period {
+      before = support_of(old @all, id, prompt, now)
+      after = support_of(@all, id, prompt, now)
+      if id == item { after >= before } else { after <= before }
+    }
+  }
+
   if @all.find_where(memory => memory.can_take_pick(item, prompt, at)) is some(index) {
+    proof fading.pick_always_adds_weight(@all[index].picks, at)
     @all[index].picks = @all[index].picks.with_pick(at)
     return
   }
@@ -30,6 +41,7 @@ pub fn Memories.record(edit self, item: Str, prompt: Prompt, at: Time) {
   // If every memory supports this item, dropping one could cost it more than the pick adds. So the
   // new memory takes over the old one's picks.
   picks = if @all[index].supports(item, prompt) {
+    proof fading.pick_always_adds_weight(@all[index].picks, at)
     @all[index].picks.with_pick(at)
   } else {
     Count.of_one_pick(at)
@@ -42,8 +54,16 @@ pub fn Memories.forget(edit self, item: Str) { @all.retain(memory => memory.item
 
 // Returns the weight of picks behind each item at this prompt. One that's left out has none.
 pub fn Memories.support(self, prompt: Prompt, now: Time) -> Map<Text, Weight> {
+  claim every item: Text {
+    (result.get(item) else 0) == support_of(@all, item, prompt, now)
+  }
+
   var support = Map<Text, Weight>()
-  for memory in @all {
+  for index, memory in @all {
+    invariant every item: Text {
+      (support.get(item) else 0) == support_of(@all[..index], item, prompt, now)
+    }
+
     lent = memory.weight_for(prompt, now)
     if lent > 0 {
       support[memory.item] = min((support.get(memory.item) else 0) + lent, max_weight)
@@ -51,6 +71,13 @@ pub fn Memories.support(self, prompt: Prompt, now: Time) -> Map<Text, Weight> {
   }
 
   support
+}
+
+pub spec fn support_of(all: [Memory], item: Str, prompt: Prompt, now: Time) -> Int {
+  min(
+    all.sum(memory => if memory.item == item { memory.weight_for(prompt, now) } else { 0 }),
+    max_weight,
+  )
 }
 
 // Finds the memory that weighs least, sparing those that support the item that's being picked.
