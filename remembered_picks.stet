@@ -90,14 +90,14 @@ pub fn Picks.rerank(
   if candidates.is_empty() { return [] }
 
   prompt = Prompt.of(query, context)
-  support = @memories.support(prompt, Time.of(now, @half_life))
-  totals = candidates.map(candidate => {
-    ordering.total(candidate.score, support.get(candidate.id) else 0, @pick_points)
-  })
-
-  first = ordering.front(candidates, totals, @leaders.get(prompt), @lead_margin)
-  @leaders.set(prompt, candidates[first].id)
-  ordering.order(totals, first).map(index => candidates[index])
+  ranked = ordering.ranked(
+    candidates,
+    @totals(prompt, candidates, now),
+    @leaders.get(prompt),
+    @lead_margin,
+  )
+  @leaders.set(prompt, ranked[0].id)
+  ranked
 }
 
 // Deletes all that's remembered about an item, for every query and context, and any lead it holds.
@@ -107,4 +107,16 @@ pub fn Picks.forget(edit self, item: Str) {
 
   @memories.forget(item)
   @leaders.forget(item)
+}
+
+fn Picks.totals(
+  self,
+  prompt: Prompt,
+  candidates: [Candidate],
+  now: Moment,
+) -> List<ordering.Total> {
+  support = @memories.support(prompt, Time.of(now, @half_life))
+  candidates.map(candidate => {
+    ordering.total(candidate.score, support.get(candidate.id) else 0, @pick_points)
+  })
 }

@@ -1,0 +1,97 @@
+// Shows that an item can't be moved down by raising its total and lowering the others.
+part of ordering
+
+// Whether the change from `before` to `after` favors an item. Entries that share an id move
+// together.
+pub spec fn favors(item: Str, candidates: [Candidate], before: [Total], after: [Total]) -> Bool {
+  candidates.size == before.size == after.size
+    and (every at in 0..before.size {
+      if candidates[at].id == item { after[at] >= before[at] } else { after[at] <= before[at] }
+    })
+    and every a in 0..before.size {
+      every b in 0..before.size {
+        if candidates[a].id == candidates[b].id { after[a] - before[a] == after[b] - before[b] }
+      }
+    }
+}
+
+// Nothing goes before a favored entry that didn't already.
+proof fn nothing_overtakes(
+  item: Str,
+  candidates: [Candidate],
+  before: [Total],
+  after: [Total],
+  leader: Text?,
+  margin: Points,
+  first: Int,
+  next_first: Int,
+  at: Int,
+) {
+  require favors(item, candidates, before, after)
+  require is_front(candidates, before, leader, margin, first)
+  require is_front(candidates, after, candidates[first].id, margin, next_first)
+  require 0 <= at < candidates.size, candidates[at].id == item
+  claim every other in 0..candidates.size {
+    if precedes(after, next_first, other, at) { precedes(before, first, other, at) }
+  }
+
+  prove every other in 0..before.size { before[other] <= before[first] + margin * point }
+  prove if candidates[first].id == item {
+    can_hold_lead(candidates, after, candidates[first].id, margin)
+  }
+
+  prove if candidates[next_first].id == candidates[first].id { next_first == first }
+}
+
+// An entry's place in the order is the number of entries that go before it.
+proof fn place_is_count(totals: [Total], first: Int, sorted: [Int], place: Int) {
+  require 0 <= place < sorted.size, is_permutation(sorted, range_list(0, totals.size))
+  require every later in 0..sorted.size {
+    every earlier in 0..later { precedes(totals, first, sorted[earlier], sorted[later]) }
+  }
+
+  claim place == place_of(totals, first, sorted[place])
+
+  spec entry = sorted[place]
+  prove sorted[..place].count(other => precedes(totals, first, other, entry)) == place
+  prove sorted[place..].count(other => precedes(totals, first, other, entry)) == 0
+  prove sorted.count(other => precedes(totals, first, other, entry)) == place
+}
+
+pub proof fn favored_item_never_sinks(
+  item: Str,
+  candidates: [Candidate],
+  before: [Total],
+  after: [Total],
+  leader: Text?,
+  margin: Points,
+  shown: [Candidate],
+  next_shown: [Candidate],
+  place: Int,
+) {
+  require favors(item, candidates, before, after), 0 <= place < shown.size, shown[place].id == item
+  require is_ranking(candidates, before, leader, margin, shown)
+  require is_ranking(candidates, after, shown[0].id, margin, next_shown)
+  claim next_shown.size == shown.size
+    and any next_place in 0..=place { next_shown[next_place].id == item }
+
+  spec indexes = range_list(0, candidates.size)
+  spec first = indexes.find_where(
+    at => is_front(candidates, before, leader, margin, at)
+      and is_arranged(candidates, before, at, shown)
+  ) else 0
+  prove is_front(candidates, before, leader, margin, first)
+    and is_arranged(candidates, before, first, shown)
+  spec next_first = indexes.find_where(
+    at => is_front(candidates, after, shown[0].id, margin, at)
+      and is_arranged(candidates, after, at, next_shown)
+  ) else 0
+  prove is_front(candidates, after, shown[0].id, margin, next_first)
+    and is_arranged(candidates, after, next_first, next_shown)
+  spec entry = indexes.find_where(at => place_of(before, first, at) == place) else 0
+  prove 0 <= entry < candidates.size and place_of(before, first, entry) == place
+  nothing_overtakes(item, candidates, before, after, leader, margin, first, next_first, entry)
+  spec next_place = place_of(after, next_first, entry)
+  prove next_place <= place
+  prove next_shown[next_place].id == item
+}
