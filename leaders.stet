@@ -18,6 +18,8 @@ pub fn Leaders.get(self, prompt: Prompt) -> Text? {
 }
 
 pub fn Leaders.set(edit self, prompt: Prompt, item: Str) {
+  claim @get(prompt) == item
+
   @all.retain(leader => leader.prompt != prompt)
   if @all.size == @limit { _ = @all.remove(0) }
   @all.push(Leader { prompt, item })

@@ -74,6 +74,8 @@ pub fn Memories.support(self, prompt: Prompt, now: Time) -> Map<Text, Weight> {
 }
 
 pub spec fn support_of(all: [Memory], item: Str, prompt: Prompt, now: Time) -> Int {
+  claim 0 <= result <= max_weight
+
   min(
     all.sum(memory => if memory.item == item { memory.weight_for(prompt, now) } else { 0 }),
     max_weight,

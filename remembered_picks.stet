@@ -37,8 +37,8 @@ pub data Settings {
 // What one user has picked.
 pub type Picks {
   half_life: HalfLife,
-  pick_points: Points,
-  lead_margin: Points,
+  internal readonly pick_points: Points,
+  internal readonly lead_margin: Points,
   memories: Memories,
   leaders: Leaders,
 }
@@ -72,6 +72,12 @@ pub fn Picks.limit(self) -> Limit { @memories.limit }
 // Records that the user chose an item after typing a query. The context is any tag for where they
 // were, such as the kind of file that was open, or "" if there's none.
 pub fn Picks.pick(edit self, query: Str, item: Str, context: Str, at: Moment) {
+  claim any memory in @memories.all {
+    memory.item == item and memory.prompt == Prompt.of(query, context)
+  }
+
+  claim identical(self, Picks { ..old self, memories: @memories })
+
   @memories.record(item, Prompt.of(query, context), Time.of(at, @half_life))
 }
 
@@ -86,6 +92,10 @@ pub fn Picks.rerank(
 ) -> List<Candidate> {
   claim is_permutation(result, candidates)
   claim identical(self, Picks { ..old self, leaders: @leaders })
+  claim if not candidates.is_empty() {
+    (old self).ranks(Prompt.of(query, context), candidates, now, result)
+      and @leader(Prompt.of(query, context)) == result[0].id
+  }
 
   if candidates.is_empty() { return [] }
 
@@ -115,8 +125,52 @@ fn Picks.totals(
   candidates: [Candidate],
   now: Moment,
 ) -> List<ordering.Total> {
+  claim result == @standings(prompt, candidates, now)
+
   support = @memories.support(prompt, Time.of(now, @half_life))
   candidates.map(candidate => {
     ordering.total(candidate.score, support.get(candidate.id) else 0, @pick_points)
   })
+}
+
+// The claims here and in proved.stet are written in terms of these definitions.
+
+internal spec fn Picks.support(self, item: Str, prompt: Prompt, now: Moment) -> Int {
+  memories.support_of(@memories.all, item, prompt, Time.of(now, @half_life))
+}
+
+internal spec fn Picks.standing(
+  self,
+  candidate: Candidate,
+  prompt: Prompt,
+  now: Moment,
+) -> ordering.Total {
+  ordering.total(candidate.score, @support(candidate.id, prompt, now), @pick_points)
+}
+
+internal spec fn Picks.standings(
+  self,
+  prompt: Prompt,
+  candidates: [Candidate],
+  now: Moment,
+) -> [ordering.Total] {
+  candidates.map(candidate => @standing(candidate, prompt, now))
+}
+
+internal spec fn Picks.leader(self, prompt: Prompt) -> Text? { @leaders.get(prompt) }
+
+internal spec fn Picks.ranks(
+  self,
+  prompt: Prompt,
+  candidates: [Candidate],
+  now: Moment,
+  shown: [Candidate],
+) -> Bool {
+  ordering.is_ranking(
+    candidates,
+    @standings(prompt, candidates, now),
+    @leader(prompt),
+    @lead_margin,
+    shown,
+  )
 }

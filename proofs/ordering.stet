@@ -95,3 +95,9 @@ pub proof fn favored_item_never_sinks(
   prove next_place <= place
   prove next_shown[next_place].id == item
 }
+
+pub proof fn support_raises_total(score: Int, a: Weight, b: Weight, pick_points: Points) {
+  claim if a <= b { total(score, a, pick_points) <= total(score, b, pick_points) }
+
+  prove if a <= b { a.isqrt() <= b.isqrt() }
+}
