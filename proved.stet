@@ -73,3 +73,73 @@ pub fn rerank_around_pick(
 
   (before, after)
 }
+
+// Returns the list as it's shown first, and then with other candidates at another time.
+pub fn rerank_twice(
+  edit picks: Picks,
+  query: Str,
+  context: Str,
+  first: [Candidate],
+  then: Moment,
+  second: [Candidate],
+  now: Moment,
+) -> (List<Candidate>, List<Candidate>) {
+  require not first.is_empty(), not second.is_empty()
+
+  spec prompt = Prompt.of(query, context)
+
+  // The leader stays first if nothing beats it by more than the margin.
+  claim every leader in second {
+    if leader.id == result.0[0].id
+        and is_within(picks, prompt, now, leader, second, picks.lead_margin) {
+      result.1[0].id == leader.id
+    }
+  }
+
+  // Whatever is first is within the margin of the best, and is the best if it has taken the lead.
+  claim is_within(
+    picks,
+    prompt,
+    now,
+    result.1[0],
+    second,
+    if result.1[0].id == result.0[0].id { picks.lead_margin } else { 0 },
+  )
+
+  before = picks.rerank(query, first, context, then)
+  after = picks.rerank(query, second, context, now)
+  (before, after)
+}
+
+// A standing is in 1024ths of a point.
+spec fn is_within(
+  picks: Picks,
+  prompt: Prompt,
+  now: Moment,
+  candidate: Candidate,
+  rivals: [Candidate],
+  points: Int,
+) -> Bool {
+  every rival in rivals {
+    picks.standing(rival, prompt, now) <= picks.standing(candidate, prompt, now) + 1024 * points
+  }
+}
+
+// A forgotten item stands on the caller's score alone and leads nowhere. Nothing else changes.
+pub fn forget(edit picks: Picks, item: Str) {
+  claim every candidate: Candidate, prompt: Prompt, now: Moment {
+    picks.standing(candidate, prompt, now)
+      == if candidate.id == item {
+        1024 * candidate.score
+      } else {
+        (old picks).standing(candidate, prompt, now)
+      }
+  }
+
+  claim every prompt: Prompt {
+    picks.leader(prompt) != item
+      and ((old picks).leader(prompt) == item or picks.leader(prompt) == (old picks).leader(prompt))
+  }
+
+  picks.forget(item)
+}
