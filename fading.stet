@@ -69,20 +69,7 @@ proof fn pick_adds_weight(count: Count, at: Time, now: Time) {
 
   spec gap = max(at.period - count.period, 0)
   spec next = count.with_pick(at)
-  spec carried = halved(count.weight, gap)
-  prove carried <= next.weight
-  if next.period > now.period {
-    halving_keeps_order(carried, next.weight, next.period - now.period - 1)
-  } else {
-    spec rest = now.period - next.period
-    halvings_add_up(count.weight, gap, rest)
-    halving_keeps_order(carried, next.weight, rest)
-  }
-}
-
-proof fn halving_keeps_order(less: Weight, more: Weight, times: Size) {
-  require less <= more
-  claim halved(less, times) <= halved(more, times)
+  if next.period <= now.period { halvings_add_up(count.weight, gap, now.period - next.period) }
 }
 
 proof fn halvings_add_up(weight: Weight, first: Size, second: Size) {

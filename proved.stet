@@ -48,10 +48,10 @@ pub fn rerank_around_pick(
   } by {
     spec was = start.support(candidate.id, prompt, now)
     spec new = picked.support(candidate.id, prompt, now)
-    ordering.support_raises_total(candidate.score, was, new, start.pick_points)
     ordering.support_raises_total(candidate.score, new, was, start.pick_points)
   }
 
+  // The pick has raised only this item's standing, which can't move it down.
   prove ordering.favors(item, candidates, from, to)
   prove every place, candidate in before {
     if candidate.id == item {

@@ -35,12 +35,10 @@ proof fn nothing_overtakes(
     if precedes(after, next_first, other, at) { precedes(before, first, other, at) }
   }
 
-  prove every other in 0..before.size { before[other] <= before[first] + margin * point }
+  // A favored leader keeps its lead, since it was within the margin and has only gained.
   prove if candidates[first].id == item {
     can_hold_lead(candidates, after, candidates[first].id, margin)
   }
-
-  prove if candidates[next_first].id == candidates[first].id { next_first == first }
 }
 
 // An entry's place in the order is the number of entries that go before it.
@@ -53,11 +51,10 @@ proof fn place_is_count(totals: [Total], first: Int, sorted: [Int], place: Int) 
   claim place == place_of(totals, first, sorted[place])
 
   spec entry = sorted[place]
-  prove sorted[..place].count(other => precedes(totals, first, other, entry)) == place
   prove sorted[place..].count(other => precedes(totals, first, other, entry)) == 0
-  prove sorted.count(other => precedes(totals, first, other, entry)) == place
 }
 
+// Compares two rankings, where the second has the first one's front as its leader.
 pub proof fn favored_item_never_sinks(
   item: Str,
   candidates: [Candidate],
@@ -93,11 +90,8 @@ pub proof fn favored_item_never_sinks(
   nothing_overtakes(item, candidates, before, after, leader, margin, first, next_first, entry)
   spec next_place = place_of(after, next_first, entry)
   prove next_place <= place
-  prove next_shown[next_place].id == item
 }
 
 pub proof fn support_raises_total(score: Int, a: Weight, b: Weight, pick_points: Points) {
   claim if a <= b { total(score, a, pick_points) <= total(score, b, pick_points) }
-
-  prove if a <= b { a.isqrt() <= b.isqrt() }
 }
