@@ -2,12 +2,12 @@
 
 ## Open questions
 - **Is forgetting meant to rewrite the past?** Forgetting an item deletes everything that's stored about it. It can't bring back a memory that was discarded to make room for that item, or hand the lead back to a leader that it overtook. That would take a record of all history, which the limit rules out.
-- **Does "never lowers" cover the passing of time?** It's taken to compare two rankings of the same candidates for the same moment, which isn't before the pick. An item can still sink later, as its picks fade.
+- **Does "never lowers" cover the passing of time?** It's taken to compare two rankings of the same candidates for the same moment, which isn't before the pick: the list that it was picked from, and the next one. An item can still sink later, as its picks fade.
 
 ## Rules that always hold
 1. I get back exactly the candidates that I supplied.
 2. Picking an item never moves it down the list for that query and context, even when the memory is full.
-3. Once I forget an item, it's ranked as if I had never picked it, and nothing else is forgotten.
+3. Once I forget an item, it's ranked like one that I never picked, and nothing else is forgotten.
 4. There are never more memories than the limit.
 5. The top result doesn't change until another has clearly overtaken it, and then it does.
 6. What I keep picking rises, and what I stop picking fades.
@@ -19,5 +19,5 @@
 - Queries are compared without regard to case, outer whitespace or how an accent is encoded. An accent counts as a character of its own. Ids and contexts are compared exactly.
 - A pick joins an existing memory only if it's from the same half-life as that memory's latest pick or one of the next 16, counting half-lives from 1970. Otherwise it starts another, so that a late report or a wrong clock doesn't spoil a habit.
 - A memory that's dated in the future fades with its distance from now, after a grace of up to one half-life.
-- If the memory is full and every memory supports the item being picked, the new one takes over the picks of the weakest.
+- If the memory is full and every memory supports the item being picked, the new one takes over the picks of the weakest, and its date if that's later.
 - A memory, and an item's total support, stop growing at about a billion fresh picks.

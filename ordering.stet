@@ -15,7 +15,7 @@ pub type Total = i128 where -(1 << 100) <= it <= 1 << 100
 // A higher score is better.
 pub data Candidate { id: Text, score: Int }
 
-// The square root makes four picks worth twice as much as one. It has no ceiling, so enough picks
+// The square root makes four picks worth twice as much as one. It keeps rising, so enough picks
 // can close a wide gap, and a strong habit can still be told from a stronger one.
 pub fn total(score: Int, support: Weight, pick_points: Points) -> Total {
   i128(score) * point + i128(pick_points) * support.isqrt()
@@ -93,6 +93,7 @@ fn goes_before(totals: [Total], first: Int, a: Int, b: Int) -> Bool {
   b != first and (a == first or totals[a] > totals[b] or (totals[a] == totals[b] and a < b))
 }
 
+// Whether `shown` has the right candidate in front, and then the rest from best to worst.
 pub spec fn is_ranking(
   candidates: [Candidate],
   totals: [Total],
@@ -127,7 +128,7 @@ spec fn place_of(totals: [Total], first: Int, at: Int) -> Int {
 }
 
 // Whether one of the leader's entries is within the margin of every candidate.
-pub spec fn can_hold_lead(
+spec fn can_hold_lead(
   candidates: [Candidate],
   totals: [Total],
   leader: Text?,

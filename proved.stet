@@ -14,6 +14,7 @@ pub fn rerank_around_pick(
   now: Moment,
 ) -> (List<Candidate>, List<Candidate>) {
   require at <= now
+  claim is_permutation(result.0, candidates) and is_permutation(result.1, candidates)
 
   // Wherever the item was, it's now there or higher.
   claim every place, candidate in result.0 {

@@ -14,11 +14,10 @@ import ./ordering
 import ./prompts { Prompt }
 
 pub type Points = ordering.Points
-
 pub type HalfLife = fading.HalfLife
-
 pub type Limit = memories.Limit
 
+// An item's id and the caller's score for it, as in `Candidate { id: "Open", score: 90 }`.
 pub type Candidate = ordering.Candidate
 
 // Points are in the units of the caller's scores. The defaults suit scores from 0 to about 100.
@@ -51,6 +50,7 @@ pub Picks is Bytes
 
 pub fn Picks.new(settings: Settings = Settings {}) -> Picks {
   claim result.limit() == settings.limit and result.memory_count() == 0
+  claim result.leaders.limit == settings.limit
 
   Picks {
     half_life: settings.half_life,
@@ -62,7 +62,7 @@ pub fn Picks.new(settings: Settings = Settings {}) -> Picks {
 }
 
 pub fn Picks.memory_count(self) -> Size {
-  claim result <= @limit()
+  claim result == @memories.all.size and result <= @limit()
 
   @memories.all.size
 }
