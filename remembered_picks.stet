@@ -42,7 +42,7 @@ pub type Picks {
   leaders: Leaders,
 }
   claim every pub method {
-    @memories.limit == old @memories.limit and @leaders.limit == old @leaders.limit
+    @settings() == (old self).settings() and @leaders.limit == old @leaders.limit
   }
 
 // Save it with `bytes.encode`, and load it with `bytes.try_decode`. Its settings are saved with it.
@@ -50,7 +50,8 @@ pub Picks is Bytes
 
 pub fn Picks.new(settings: Settings = Settings {}) -> Picks {
   claim result.limit() == settings.limit and result.memory_count() == 0
-  claim result.leaders.limit == settings.limit
+  claim result.leaders.limit == settings.limit and result.leaders.all.is_empty()
+  claim result.settings() == settings
 
   Picks {
     half_life: settings.half_life,
@@ -134,6 +135,15 @@ fn Picks.totals(
 }
 
 // The claims here and in proved.stet are written in terms of these definitions.
+
+internal spec fn Picks.settings(self) -> Settings {
+  Settings {
+    limit: @memories.limit,
+    half_life: @half_life,
+    pick_points: @pick_points,
+    lead_margin: @lead_margin,
+  }
+}
 
 internal spec fn Picks.support(self, item: Str, prompt: Prompt, now: Moment) -> Int {
   memories.support_of(@memories.all, item, prompt, Time.of(now, @half_life))

@@ -96,6 +96,41 @@ test "the leader holds until it's beaten by more than the margin, and then the n
   expect picks.first_of("q", [("a", 50), ("b", 49)]) == "b"
 }
 
+test "the default settings are those in the README" {
+  expect Picks.new()
+    == Picks.new(Settings { limit: 1000, half_life: 336h, pick_points: 20, lead_margin: 10 })
+}
+
+test "the leader holds by exactly the caller's margin" {
+  lead_margin = each(0, 1, 9, 11, 1_000_000_000_000)
+  var picks = Picks.new(Settings { lead_margin })
+  expect picks.first_of("q", [("a", 0)]) == "a"
+  expect picks.first_of("q", [("b", lead_margin), ("a", 0)]) == "a"
+  expect picks.first_of("q", [("b", lead_margin + 1), ("a", 0)]) == "b"
+}
+
+// Whether the picks of "b" at "q" are worth exactly these points. Only a tie leaves it in between.
+fn Picks.is_worth(edit self, points: Int, now: Moment) -> Bool {
+  tied = scored([("top", Int.max_value()), ("a", points), ("b", 0), ("c", points)])
+  @rerank("q", tied, "", now) == tied
+}
+
+test "picks are worth the caller's points times their square root" {
+  pick_points = each(0, 1, 19, 21, 1_000_000_000_000)
+  root = each(1, 2, 3, 100)
+  var picks = Picks.new(Settings { pick_points })
+  picks.repeat(root * root, "q", "b")
+  expect picks.is_worth(root * pick_points, day(0))
+}
+
+test "picks fade by the caller's half-life" {
+  half_life = each(1ms, 1500ms, 1h, 24h * 3650)
+  var picks = Picks.new(Settings { half_life })
+  picks.repeat(4, "q", "b")
+  expect picks.is_worth(20, day(0) + half_life * 2)
+  expect picks.is_worth(10, day(0) + half_life * 4)
+}
+
 test "picking two items in turn doesn't swap them back and forth" {
   var picks = Picks.new()
   picks.repeat(1, "q", "b")
