@@ -15,16 +15,25 @@ type Context = editor | shell
 type Item = a | b | c | d
 type Score = Int where 0 <= it <= 40
 type SmallLimit = Int where 1 <= it <= 6
+type SmallPoints = Int where 0 <= it <= 40
+type HalfLifeMs = Int where 1 <= it <= 10_000_000_000
+type StartMs = Int where -2_000_000_000_000 <= it <= 2_000_000_000_000
+
+// A wait is in hundredths of a half-life. The longest is too long for a memory to take a pick.
+type Wait = Int where 0 <= it <= 1800
 
 data Place { query: Query, context: Context }
-type Step = pick(Place, Item) | rerank(Place, List<(Item, Score)>) | forget(Item) | wait
+type Step = pick(Place, Item) | rerank(Place, List<(Item, Score)>) | forget(Item) | wait(Wait)
 
-// The half-life is a day, and the model keeps the day of every pick.
-data Habit { place: Place, item: Item, days: List<Int> }
+// The model keeps the time of every pick, in milliseconds. The latest is first.
+data Habit { place: Place, item: Item, times: List<Int> }
 
 type Model {
   limit: Int,
-  today: Int = 0,
+  half_life: Int,
+  pick_points: Int,
+  lead_margin: Int,
+  now: Int,
   habits: List<Habit> = [],
   leaders: List<(Place, Item)> = [],
 }
@@ -37,24 +46,43 @@ fn thousandths(a: Place, b: Place) -> Int {
   share / (if a.context == b.context { 1 } else { 4 })
 }
 
+fn Model.period(self, time: Int) -> Int { time.floor_div(@half_life) }
+
+fn Model.periods_since(self, time: Int) -> Int { @period(@now) - @period(time) }
+
+// This climbs from 1024 toward 2048 during each period.
+fn Model.phase(self, time: Int) -> Int { 1024 + 1024 * time.floor_mod(@half_life) / @half_life }
+
+// A fresh pick weighs 2^20. Each is faded by itself, with 60 bits to spare until the end.
 fn Model.weight(self, habit: Habit) -> Int {
-  habit.days.sum(day => Int(2).pow(20 - (@today - day)))
+  var sum = i128(0)
+  for time in habit.times {
+    var weight = i128(@phase(time)) * Int(2).pow(10) * Int(2).pow(60)
+    for _ in 0..@periods_since(time) { weight /= 2 }
+    sum += weight
+  }
+
+  Int(sum / Int(2).pow(60)) * 1024 / @phase(@now)
 }
 
 fn Model.pick(edit self, place: Place, item: Item) {
-  if @habits.find_where(habit => habit.place == place and habit.item == item) is some(at) {
-    @habits[at].days.push(@today)
+  same = @habits.find_where(habit => {
+    habit.place == place and habit.item == item and @periods_since(habit.times[0]) <= 16
+  })
+
+  if same is some(at) {
+    @habits[at].times.insert(0, @now)
   } else if @habits.size < @limit {
-    @habits.push(Habit { place, item, days: [@today] })
+    @habits.push(Habit { place, item, times: [@now] })
   } else {
     everyone = List.filled_by(@habits.size, at => at)
     others =
       everyone.filter(at => @habits[at].item != item or thousandths(@habits[at].place, place) == 0)
     choices = if others.is_empty() { everyone } else { others }
-    weakest = choices.sorted_by(at => (@weight(@habits[at]), @habits[at].days.max() else 0))[0]
-    var days: List<Int> = [@today]
-    if others.is_empty() { days.extend(@habits[weakest].days) }
-    @habits[weakest] = Habit { place, item, days }
+    weakest = choices.sorted_by(at => (@weight(@habits[at]), @period(@habits[at].times[0])))[0]
+    var times: List<Int> = [@now]
+    if others.is_empty() { times.extend(@habits[weakest].times) }
+    @habits[weakest] = Habit { place, item, times }
   }
 }
 
@@ -62,7 +90,7 @@ fn Model.pick(edit self, place: Place, item: Item) {
 fn Model.total(self, place: Place, entry: (Item, Score)) -> Int {
   own = @habits.filter(habit => habit.item == entry.0)
   weight = own.sum(habit => @weight(habit) * thousandths(habit.place, place) / 1000)
-  1024 * entry.1 + 20 * weight.isqrt()
+  1024 * entry.1 + @pick_points * weight.isqrt()
 }
 
 fn Model.rerank(edit self, place: Place, entries: [(Item, Score)]) -> List<(Item, Score)> {
@@ -70,7 +98,7 @@ fn Model.rerank(edit self, place: Place, entries: [(Item, Score)]) -> List<(Item
   if ranked.is_empty() { return ranked }
 
   if ranked.find_where(entry => @leaders.has((place, entry.0))) is some(at)
-      and @total(place, ranked[0]) - @total(place, ranked[at]) <= 10 * 1024 {
+      and @total(place, ranked[0]) - @total(place, ranked[at]) <= @lead_margin * 1024 {
     leader = ranked.remove(at)
     ranked.insert(0, leader)
   }
@@ -85,10 +113,19 @@ fn candidates(entries: [(Item, Score)]) -> List<Candidate> {
   entries.map(((item, score)) => Candidate { id: item.name, score })
 }
 
-test "it ranks just as the model does" (limit: SmallLimit, steps: List<Step>) {
-  var picks = Picks.new(Settings { limit, half_life: 24h }), model = Model { limit }
+test "it ranks just as the model does" (
+  limit: SmallLimit,
+  half_life: HalfLifeMs,
+  pick_points: SmallPoints,
+  lead_margin: SmallPoints,
+  start: StartMs,
+  steps: List<Step>,
+) {
+  settings = Settings { limit, half_life: Duration.from_ms(half_life), pick_points, lead_margin }
+  var picks = Picks.new(settings)
+  var model = Model { limit, half_life, pick_points, lead_margin, now: start }
   for step in steps {
-    now = Moment.epoch() + 24h * model.today
+    now = Moment.from_ms(model.now)
     match step {
       :pick(place, item) => {
         picks.pick(place.query.text, item.name, place.context.name, now)
@@ -103,8 +140,7 @@ test "it ranks just as the model does" (limit: SmallLimit, steps: List<Step>) {
         model.habits.retain(habit => habit.item != item)
         model.leaders.retain(leader => leader.1 != item)
       }
-      // The model's weights are only exact for this long. The next test has no such limit.
-      :wait => if model.today < 16 { model.today += 1 }
+      :wait(hundredths) => model.now += half_life * hundredths / 100
     }
 
     expect picks.memory_count() == model.habits.size
