@@ -29,6 +29,22 @@ test "a pick from far in the future weighs nothing now" {
   expect Count.of_one_pick(hour(10_000)).weight_at(hour(0)) == 0
 }
 
+test "a pick from the future has a period's grace, and then halves for each period away" {
+  count = Count.of_one_pick(hour(3050))
+  within = each(0, 37, 99)
+  var expected = one_pick * 3 / 2
+  for period in reverse -5..30 {
+    expect count.weight_at(hour(100 * period + within)) == expected
+    expected /= 2
+  }
+}
+
+test "the greatest weight takes 51 halvings to vanish, in either direction" {
+  count = Count { weight: max_weight, period: 0 }
+  expect count.weight_at(hour(5000)) == 1 and count.weight_at(hour(5100)) == 0
+  expect count.weight_at(hour(-5100)) == 1 and count.weight_at(hour(-5200)) == 0
+}
+
 test "a pick still counts if the clock is set back a little" {
   expect Count.of_one_pick(hour(100)).weight_at(hour(99)) == one_pick
 }

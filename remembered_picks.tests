@@ -1,4 +1,5 @@
 import bytes
+import codec
 
 fn day(n: Int) -> Moment { Moment.from_seconds(1_800_000_000) + 24h * n }
 
@@ -131,6 +132,14 @@ test "picks fade by the caller's half-life" {
   expect picks.is_worth(10, day(0) + half_life * 4)
 }
 
+test "picks that are dated in the future fade with their distance from now" {
+  var picks = Picks.new(Settings { half_life: 1h })
+  picks.repeat(4, "q", "b")
+  expect picks.is_worth(40, day(0) - 1h)
+  expect picks.is_worth(20, day(0) - 3h)
+  expect picks.is_worth(10, day(0) - 5h)
+}
+
 test "picking two items in turn doesn't swap them back and forth" {
   var picks = Picks.new()
   picks.repeat(1, "q", "b")
@@ -208,6 +217,20 @@ test "saving and loading keeps the memories, the leaders and the settings" {
   expect loaded == picks
   expect loaded.shown("fi", context: "editor") == "find file filter"
   expect loaded.first_of("q", [("a", 50), ("b", 51)]) == "a"
+}
+
+test "bytes that the first version saved still load" {
+  saved = codec.from_hex(
+    "857d03c684dfa0ebba93f2021c0060d71d14181e82e158eeeba2031971dd96deac8219cecdde1a0050551961"
+      + "51822d8dfb9c42666946656469746f724466696e648219cecdde1a005415196151822d8dfb9c417a40447a6f"
+      + "6f6d0782e158eeeba102dd96deac822d8dfb9c417140416107"
+  ) else panic("it's hex")
+
+  var picks = Picks.new(Settings { limit: 7, half_life: 24h, pick_points: 30, lead_margin: 2 })
+  picks.repeat(4, "fi", "find", context: "editor")
+  picks.repeat(1, "z", "zoom")
+  expect picks.first_of("q", [("a", 50)]) == "a"
+  expect bytes.try_decode<Picks>(saved) == picks
 }
 
 test "damaged bytes are either refused or safe to use" {
