@@ -50,7 +50,7 @@ Each call scans all the memories. In bench/main.stet, with 1,000 memories, a pic
 
 ## What's proved
 - Reranking returns exactly the candidates supplied.
-- If you rerank, pick an item, and rerank the same candidates with the same query, context and `now`, the item is no lower, even if a memory was discarded. That's for any `now` that isn't before the pick.
+- If you rerank, pick an item, and rerank the same candidates with the same query, context and `now`, the item is no lower, even if a memory was discarded. That's for any `now`, and any date on the pick.
 - After an item is forgotten, no memory or lead names it, and only your score for it counts. Every other item keeps its credit and its leads.
 - There are never more memories than the limit, or more leaders.
 - From one reranking to the next of the same query and context, the leader stays first if it's still a candidate and nothing beats it by more than the margin. Otherwise the best candidate comes first. A pick changes no leader.

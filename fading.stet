@@ -33,43 +33,95 @@ pub fn Time.of(moment: Moment, half_life: HalfLife) -> Time {
 }
 
 // Some picks, and what they weighed at the start of the latest one's period.
-pub data Count { weight: Weight, period: Period }
+pub data Count { weight: Weight, period: Period, past: Past? = none }
+  where past is not some(earlier) or earlier.period < period
+
+// What a count weighed before its latest period. A pick from a clock that's ahead looks just like
+// one that was made later, so a count has to be ready for the time to go back.
+//
+// The weight in the previous period that had a pick is exact. To keep the size fixed, all that's
+// known of earlier ones is which was first, and the most that the count weighed in any of them.
+pub data Past { weight: Weight, period: Period, peak: Weight, first_period: Period }
+  where weight <= peak and first_period <= period
 
 pub fn Count.of_one_pick(at: Time) -> Count { Count { weight: pick_weight(at), period: at.period } }
 
 // Returns the count with one more pick. A count never moves back to an earlier period.
 pub fn Count.with_pick(self, at: Time) -> Count {
   carried = halved(@weight, max(at.period - @period, 0))
-  Count { weight: min(carried + pick_weight(at), max_weight), period: max(@period, at.period) }
+  weight = min(carried + pick_weight(at), max_weight)
+  if at.period <= @period { return Count { ..self, weight } }
+  Count { weight, period: at.period, past: @past_with(@weight, @period) }
 }
 
-// Whether a pick is close enough to be added. If a wrong clock could add one from any time, it
-// would wipe out a count, or leave it stranded in the future.
+// Returns the count's past, with a record of what it weighed at the start of one more period.
+fn Count.past_with(self, weight: Weight, period: Period) -> Past {
+  past = @past else return Past { weight, period, peak: weight, first_period: period }
+  Past {
+    weight: if period >= past.period { weight } else { past.weight },
+    period: max(past.period, period),
+    peak: max(past.peak, weight),
+    first_period: min(past.first_period, period),
+  }
+}
+
+// Whether a pick is close enough to be added. One from any other time is better off in a count of
+// its own, since a count only has a summary of its past.
 pub fn Count.can_take_pick(self, at: Time) -> Bool { 0 <= at.period - @period <= 16 }
 
-// A count that's dated after the next period comes from a wrong clock. It fades with its distance
-// from now too, or it would be there for good.
 pub fn Count.weight_at(self, now: Time) -> Weight {
-  if @period > now.period { return halved(@weight, @period - now.period - 1) }
-  halved(@weight, now.period - @period) * ticks_per_period / (ticks_per_period + now.tick)
+  weight = faded(@weight, @period, now)
+  if now.period < @period and @past is some(past) {
+    max(weight, past.weight_at(now))
+  } else {
+    weight
+  }
 }
 
-// From the time of a pick on, a count weighs at least as much with it as it would have without.
+fn Past.weight_at(self, now: Time) -> Weight {
+  if now.period >= @period { return faded(@weight, @period, now) }
+  if now.period >= @first_period { @peak } else { faded(@peak, @first_period, now) }
+}
+
+// A weight that's dated after the next period comes from a wrong clock. It fades with its distance
+// from now too, or it would be there for good.
+fn faded(weight: Weight, period: Period, now: Time) -> Weight {
+  if period > now.period { return halved(weight, period - now.period - 1) }
+  halved(weight, now.period - period) * ticks_per_period / (ticks_per_period + now.tick)
+}
+
+// At any time, even before a pick, a count weighs at least as much with it as it would without.
 pub proof fn pick_always_adds_weight(count: Count, at: Time) {
-  claim every now: Time {
-    if at.period <= now.period { count.with_pick(at).weight_at(now) >= count.weight_at(now) }
-  } by {
-    if at.period <= now.period { pick_adds_weight(count, at, now) }
+  claim every now: Time { count.with_pick(at).weight_at(now) >= count.weight_at(now) } by {
+    pick_adds_weight(count, at, now)
   }
 }
 
 proof fn pick_adds_weight(count: Count, at: Time, now: Time) {
-  require at.period <= now.period
   claim count.with_pick(at).weight_at(now) >= count.weight_at(now)
 
   spec gap = max(at.period - count.period, 0)
   spec next = count.with_pick(at)
   if next.period <= now.period { halvings_add_up(count.weight, gap, now.period - next.period) }
+  fading_keeps_order(count.weight, next.weight, count.period, now)
+  if next.past is some(past) {
+    peak_covers(past, count.weight, count.period, now)
+    if count.past is some(earlier) {
+      fading_keeps_order(earlier.weight, past.weight, earlier.period, now)
+      peak_covers(past, earlier.weight, earlier.period, now)
+      peak_covers(past, earlier.peak, earlier.first_period, now)
+    }
+  }
+}
+
+proof fn fading_keeps_order(light: Weight, heavy: Weight, period: Period, now: Time) {
+  claim if light <= heavy { faded(light, period, now) <= faded(heavy, period, now) }
+}
+
+proof fn peak_covers(past: Past, weight: Weight, period: Period, now: Time) {
+  claim if weight <= past.peak and past.first_period <= period and now.period < past.period {
+    faded(weight, period, now) <= past.weight_at(now)
+  }
 }
 
 proof fn halvings_add_up(weight: Weight, first: Size, second: Size) {

@@ -49,6 +49,26 @@ test "a pick still counts if the clock is set back a little" {
   expect Count.of_one_pick(hour(100)).weight_at(hour(99)) == one_pick
 }
 
+test "a pick that's dated ahead leaves a habit to fade as it would have" {
+  habit = Count { weight: 64 * one_pick, period: 0 }
+  period = each(2..=16)
+  count = habit.with_pick(hour(100 * period))
+  for now in 0..100 * period by 25 {
+    alone = habit.weight_at(hour(now))
+    stray = Count.of_one_pick(hour(100 * period)).weight_at(hour(now))
+    expect alone <= count.weight_at(hour(now)) <= alone + stray
+  }
+}
+
+test "before its last two periods, a count weighs its peak, and that fades before its first" {
+  count = Count { weight: 64 * one_pick, period: 0 }.with_pick(hour(300)).with_pick(hour(900))
+  expect count.weight_at(hour(400)) == 9 * one_pick / 2
+  expect count.weight_at(hour(300)) == 9 * one_pick
+  expect count.weight_at(hour(each(299, 50, 0, -100))) == 64 * one_pick
+  expect count.weight_at(hour(-300)) == 16 * one_pick
+  expect count.weight_at(hour(-10_000)) == 0
+}
+
 test "a count only takes picks from its own period and the next sixteen" {
   count = Count.of_one_pick(hour(50))
   expect count.can_take_pick(hour(0)) and count.can_take_pick(hour(1699))

@@ -18,11 +18,9 @@ pub fn Memories.record(edit self, item: Str, prompt: Prompt, at: Time) {
   // Whichever memory is discarded, the item loses no support at this prompt, and no other gains
   // any.
   claim every now: Time, id: Text {
-    if at.period <= now.period {
-      before = support_of(old @all, id, prompt, now)
-      after = support_of(@all, id, prompt, now)
-      if id == item { after >= before } else { after <= before }
-    }
+    before = support_of(old @all, id, prompt, now)
+    after = support_of(@all, id, prompt, now)
+    if id == item { after >= before } else { after <= before }
   }
 
   if @all.find_where(memory => memory.can_take_pick(item, prompt, at)) is some(index) {

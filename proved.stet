@@ -13,7 +13,6 @@ pub fn rerank_around_pick(
   at: Moment,
   now: Moment,
 ) -> (List<Candidate>, List<Candidate>) {
-  require at <= now
   claim is_permutation(result.0, candidates) and is_permutation(result.1, candidates)
 
   // Wherever the item was, it's now there or higher.

@@ -140,6 +140,17 @@ test "picks that are dated in the future fade with their distance from now" {
   expect picks.is_worth(10, day(0) - 5h)
 }
 
+test "picks that are dated ahead don't lower their item today" {
+  var picks = Picks.new()
+  picks.repeat(20, "q", "b")
+  expect picks.first_of("q", [("a", 100), ("b", 50)]) == "b"
+  days_ahead = each(1..=300)
+  for step in 1..=4 {
+    picks.repeat(1, "q", "b", on_day: step * days_ahead)
+    expect picks.first_of("q", [("a", 100), ("b", 50)]) == "b"
+  }
+}
+
 test "picking two items in turn doesn't swap them back and forth" {
   var picks = Picks.new()
   picks.repeat(1, "q", "b")
@@ -212,6 +223,7 @@ test "forgetting the only item leaves no trace of it" {
 test "saving and loading keeps the memories, the leaders and the settings" {
   var picks = Picks.new(Settings { limit: 7, half_life: 1h, pick_points: 30, lead_margin: 2 })
   picks.repeat(4, "fi", "find", context: "editor")
+  for hours in 0..3 { picks.pick("z", "zoom", "", day(0) + 1h * hours) }
   expect picks.first_of("q", [("a", 50)]) == "a"
   var loaded = bytes.try_decode<Picks>(bytes.encode(picks)) else panic("it should load")
   expect loaded == picks
@@ -237,6 +249,7 @@ test "damaged bytes are either refused or safe to use" {
   var picks = Picks.new(Settings { limit: 2 })
   for item in ["file", "find"] { picks.repeat(2, "fi", item) }
   expect picks.shown("fi") == "file find filter"
+  picks.repeat(1, "fi", "find", on_day: 30)
   saved = bytes.encode(picks)
   for at in 0..saved.size {
     expect bytes.try_decode<Picks>(saved[..at]) is none

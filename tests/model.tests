@@ -164,7 +164,7 @@ fn at_hour(hour: Int) -> Moment { Moment.epoch() + 1h * hour }
 
 test "whatever the clock does, a pick never lowers its item or passes the limit" (
   limit: SmallLimit,
-  visits: List<(Visit, [Score; 4], u8)>,
+  visits: List<(Visit, [Score; 4], Hour)>,
 ) {
   var picks = Picks.new(Settings { limit, half_life: 100h })
   for (visit, scores, delay) in visits {
