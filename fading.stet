@@ -5,6 +5,7 @@
 // Moving a count on to another period is then a shift. So it's all done in integers, and adding a
 // pick can never make a count smaller through rounding. Within a period, the curve is within 7% of
 // a true exponential.
+part proofs/fading
 
 const ticks_per_period = 1024
 
@@ -46,20 +47,35 @@ pub data Past { weight: Weight, period: Period, peak: Weight, first_period: Peri
 
 pub fn Count.of_one_pick(at: Time) -> Count { Count { weight: pick_weight(at), period: at.period } }
 
-// Returns the count with one more pick. A count never moves back to an earlier period.
+// Returns the count with one more pick. A count never moves back to an earlier period, so a pick
+// from one goes in its past too.
 pub fn Count.with_pick(self, at: Time) -> Count {
-  carried = halved(@weight, max(at.period - @period, 0))
-  weight = min(carried + pick_weight(at), max_weight)
-  if at.period <= @period { return Count { ..self, weight } }
-  Count { weight, period: at.period, past: @past_with(@weight, @period) }
+  weight = plus_pick(@weight_at(Time { period: at.period, tick: 0 }), at.period, at)
+  if at.period == @period { return Count { ..self, weight } }
+  if at.period > @period {
+    return Count { weight, period: at.period, past: @past_up_to(@weight, @period) }
+  }
+
+  past = if @past is some(later) and later.period > at.period {
+    Past {
+      weight: plus_pick(later.weight, later.period, at),
+      period: later.period,
+      peak: max(plus_pick(later.peak, at.period, at), weight),
+      first_period: min(later.first_period, at.period),
+    }
+  } else {
+    @past_up_to(weight, at.period)
+  }
+
+  Count { weight: plus_pick(@weight, @period, at), period: @period, past }
 }
 
-// Returns the count's past, with a record of what it weighed at the start of one more period.
-fn Count.past_with(self, weight: Weight, period: Period) -> Past {
+// Returns the count's past, extended to a period that it began with this weight.
+fn Count.past_up_to(self, weight: Weight, period: Period) -> Past {
   past = @past else return Past { weight, period, peak: weight, first_period: period }
   Past {
-    weight: if period >= past.period { weight } else { past.weight },
-    period: max(past.period, period),
+    weight,
+    period,
     peak: max(past.peak, weight),
     first_period: min(past.first_period, period),
   }
@@ -90,43 +106,11 @@ fn faded(weight: Weight, period: Period, now: Time) -> Weight {
   halved(weight, now.period - period) * ticks_per_period / (ticks_per_period + now.tick)
 }
 
-// At any time, even before a pick, a count weighs at least as much with it as it would without.
-pub proof fn pick_always_adds_weight(count: Count, at: Time) {
-  claim every now: Time { count.with_pick(at).weight_at(now) >= count.weight_at(now) } by {
-    pick_adds_weight(count, at, now)
-  }
-}
+// Adds a pick to a weight that's as of the start of the pick's period, or of a later one.
+fn plus_pick(weight: Weight, period: Period, at: Time) -> Weight {
+  require at.period <= period
 
-proof fn pick_adds_weight(count: Count, at: Time, now: Time) {
-  claim count.with_pick(at).weight_at(now) >= count.weight_at(now)
-
-  spec gap = max(at.period - count.period, 0)
-  spec next = count.with_pick(at)
-  if next.period <= now.period { halvings_add_up(count.weight, gap, now.period - next.period) }
-  fading_keeps_order(count.weight, next.weight, count.period, now)
-  if next.past is some(past) {
-    peak_covers(past, count.weight, count.period, now)
-    if count.past is some(earlier) {
-      fading_keeps_order(earlier.weight, past.weight, earlier.period, now)
-      peak_covers(past, earlier.weight, earlier.period, now)
-      peak_covers(past, earlier.peak, earlier.first_period, now)
-    }
-  }
-}
-
-proof fn fading_keeps_order(light: Weight, heavy: Weight, period: Period, now: Time) {
-  claim if light <= heavy { faded(light, period, now) <= faded(heavy, period, now) }
-}
-
-proof fn peak_covers(past: Past, weight: Weight, period: Period, now: Time) {
-  claim if weight <= past.peak and past.first_period <= period and now.period < past.period {
-    faded(weight, period, now) <= past.weight_at(now)
-  }
-}
-
-proof fn halvings_add_up(weight: Weight, first: Size, second: Size) {
-  require first + second <= 1 << 55
-  claim halved(halved(weight, first), second) == halved(weight, first + second)
+  min(weight + halved(pick_weight(at), period - at.period), max_weight)
 }
 
 fn pick_weight(at: Time) -> Weight { one_pick / ticks_per_period * (ticks_per_period + at.tick) }

@@ -83,3 +83,31 @@ test "a fresh pick weighs the same at any moment" (moment: Moment, half_life: Ha
   now = Time.of(moment, half_life)
   expect Count.of_one_pick(now).weight_at(now) == one_pick
 }
+
+test "a pick from before a count's first period is carried into each later one" {
+  count = Count.of_one_pick(hour(0)).with_pick(hour(900)).with_pick(hour(-100))
+  expect count.weight_at(hour(0)) == one_pick + one_pick / 2
+  expect count.weight_at(hour(900)) == one_pick + one_pick / 512 + one_pick / 1024
+}
+
+type Hour = Int where -3000 <= it <= 3000
+
+test "in any order, a count lies between the picks that are due and all of them fresh" (
+  first: Hour,
+  rest: List<Hour>,
+  now: Hour,
+) {
+  var count = Count.of_one_pick(hour(first))
+  for at in rest { count = count.with_pick(hour(at)) }
+
+  all = rest + [first]
+  due = all.filter(at => hour(at).period <= hour(now).period)
+  apart = due.sum(at => Count.of_one_pick(hour(at)).weight_at(hour(now)))
+  weight = count.weight_at(hour(now))
+
+  // Before its own tick, a pick can weigh nearly two.
+  expect apart <= weight < 2 * one_pick * all.size
+
+  // With no pick in the future, they only differ in that each pick apart was rounded down twice.
+  if due == all { expect weight <= apart + 2 * all.size }
+}

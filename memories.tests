@@ -67,7 +67,7 @@ test "if every memory supports a pick, the new one takes over the weakest" {
 }
 
 test "a pick that's reported late counts from when it was made" {
-  var memories = Memories.new(9)
+  var memories = Memories.new(each(1, 9))
   memories.pick("fi", "find", on_day: 2)
   memories.pick("fi", "find", on_day: 0)
   expect memories.weight("fi", "find", on_day: 2) == one_pick + one_pick / 4
@@ -80,4 +80,14 @@ test "a pick that's dated years ahead doesn't spoil a habit, and is the first to
   memories.pick("z", "zoom", on_day: 1)
   expect memories.weight("fi", "find", on_day: 1) == 4 * one_pick
   expect memories.all.all(memory => memory.picks.period <= 1)
+}
+
+test "picks count today even if the only memory is dated years ahead" {
+  var memories = Memories.new(1)
+  memories.pick("fi", "find", on_day: 0, times: 4)
+  memories.pick("fi", "find", on_day: 9000)
+  memories.pick("fi", "find", on_day: 1, times: 6)
+  expect memories.weight("fi", "find", on_day: 1) == 8 * one_pick
+  expect memories.weight("fi", "find", on_day: 3) == 2 * one_pick
+  expect memories.weight("fi", "find", on_day: 9000) == one_pick
 }

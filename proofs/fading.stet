@@ -1,0 +1,75 @@
+// Shows how a count's weight changes with a pick.
+part of fading
+
+// At any time, even before a pick, a count weighs at least as much with it as it would without.
+pub proof fn pick_always_adds_weight(count: Count, at: Time) {
+  claim every now: Time { count.with_pick(at).weight_at(now) >= count.weight_at(now) } by {
+    pick_adds_weight(count, at, now)
+  }
+}
+
+proof fn pick_adds_weight(count: Count, at: Time, now: Time) {
+  claim count.with_pick(at).weight_at(now) >= count.weight_at(now)
+
+  if at.period < count.period {
+    late_pick_adds_weight(count, at, now)
+  } else {
+    newest_pick_adds_weight(count, at, now)
+  }
+}
+
+proof fn newest_pick_adds_weight(count: Count, at: Time, now: Time) {
+  require at.period >= count.period
+  claim count.with_pick(at).weight_at(now) >= count.weight_at(now)
+
+  spec next = count.with_pick(at)
+  if at.period <= now.period {
+    halvings_add_up(count.weight, at.period - count.period, now.period - at.period)
+  }
+
+  fading_keeps_order(count.weight, next.weight, count.period, now)
+  if next.past is some(past) {
+    peak_covers(past, count.weight, count.period, now)
+    if count.past is some(earlier) { past_covers(past, earlier, now) }
+  }
+}
+
+proof fn late_pick_adds_weight(count: Count, at: Time, now: Time) {
+  require at.period < count.period
+  claim count.with_pick(at).weight_at(now) >= count.weight_at(now)
+
+  spec next = count.with_pick(at)
+  fading_keeps_order(count.weight, next.weight, count.period, now)
+  if next.past is some(past) and count.past is some(earlier) {
+    past_covers(past, earlier, now)
+    if past.period <= now.period {
+      spec gap = past.period - earlier.period
+      halvings_add_up(earlier.weight, gap, now.period - past.period)
+      prove halved(earlier.weight, gap) <= past.weight
+      fading_keeps_order(halved(earlier.weight, gap), past.weight, past.period, now)
+    }
+  }
+}
+
+proof fn past_covers(past: Past, earlier: Past, now: Time) {
+  require earlier.peak <= past.peak, past.first_period <= earlier.first_period
+  claim if now.period < past.period { earlier.weight_at(now) <= past.weight_at(now) }
+
+  peak_covers(past, earlier.weight, earlier.period, now)
+  peak_covers(past, earlier.peak, earlier.first_period, now)
+}
+
+proof fn fading_keeps_order(light: Weight, heavy: Weight, period: Period, now: Time) {
+  claim if light <= heavy { faded(light, period, now) <= faded(heavy, period, now) }
+}
+
+proof fn peak_covers(past: Past, weight: Weight, period: Period, now: Time) {
+  claim if weight <= past.peak and past.first_period <= period and now.period < past.period {
+    faded(weight, period, now) <= past.weight_at(now)
+  }
+}
+
+proof fn halvings_add_up(weight: Weight, first: Size, second: Size) {
+  require first + second <= 1 << 55
+  claim halved(halved(weight, first), second) == halved(weight, first + second)
+}
