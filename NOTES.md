@@ -20,5 +20,6 @@
 - Queries are compared without regard to case, outer whitespace or how an accent is encoded. An accent counts as a character of its own. Ids and contexts are compared exactly.
 - A pick joins an existing memory only if it's from the same half-life as that memory's latest pick or one of the next 16, counting half-lives from 1970. Otherwise it starts another, so that a late report or a wrong clock doesn't spoil a habit.
 - A memory that's dated in the future fades with its distance from now, after a grace of up to one half-life. It never weighs less than it would without its future picks.
+- Of memories that weigh the same, as all do by a clock that's years ahead, the one that fades to nothing first is discarded, and then the oldest.
 - If the memory is full and every memory supports the item being picked, the new one takes over the picks of the weakest. Each still counts from when it was made.
 - A memory, and an item's total support, stop growing at about a billion fresh picks.

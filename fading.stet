@@ -94,6 +94,9 @@ pub fn Count.weight_at(self, now: Time) -> Weight {
   }
 }
 
+// Returns the period in which the count will have faded to nothing.
+pub fn Count.end_period(self) -> Int { @period + @weight.bit_width() }
+
 fn Past.weight_at(self, now: Time) -> Weight {
   if now.period >= @period { return faded(@weight, @period, now) }
   if now.period >= @first_period { @peak } else { faded(@peak, @first_period, now) }

@@ -84,9 +84,26 @@ pub spec fn support_of(all: [Memory], item: Str, prompt: Prompt, now: Time) -> I
 fn most_expendable(all: [Memory], item: Str, prompt: Prompt, at: Time) -> Int {
   require not all.is_empty()
 
-  all.find_min_by(memory => {
-    (memory.supports(item, prompt), memory.picks.weight_at(at), memory.picks.period)
-  }) else panic("a list that isn't empty has a least item")
+  var found = 0, least = all[0].strength(at), is_spared = all[0].supports(item, prompt)
+  for index, memory in all {
+    // Most memories can be ruled out by strength, which is quicker than comparing their text.
+    strength = memory.strength(at)
+    if strength >= least and not is_spared { continue }
+
+    supports = memory.supports(item, prompt)
+    if (supports, strength) < (is_spared, least) {
+      found = index
+      least = strength
+      is_spared = supports
+    }
+  }
+
+  found
+}
+
+// By a clock that's years ahead every memory weighs nothing, so a tie goes by which lasts longer.
+fn Memory.strength(self, at: Time) -> (Weight, Int, Int) {
+  (@picks.weight_at(at), @picks.end_period(), @picks.period)
 }
 
 fn Memory.can_take_pick(self, item: Str, prompt: Prompt, at: Time) -> Bool {

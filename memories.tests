@@ -91,3 +91,29 @@ test "picks count today even if the only memory is dated years ahead" {
   expect memories.weight("fi", "find", on_day: 3) == 2 * one_pick
   expect memories.weight("fi", "find", on_day: 9000) == one_pick
 }
+
+test "however far ahead a pick is dated, it pushes out a one-off and not a habit" {
+  var memories = Memories.new(2)
+  memories.pick("a", "habit", on_day: 0, times: 8)
+  memories.pick("b", "one-off", on_day: each(0, 1))
+  memories.pick("c", "new", on_day: each(2, 15, 22, 24, 60, 9000))
+  expect memories.items() == ["habit", "new"]
+}
+
+test "of memories that weigh the same, the oldest goes" {
+  var memories = Memories.new(2)
+  memories.pick("a", "old", on_day: 1)
+  memories.pick("b", "older", on_day: 0, times: 2)
+  memories.pick("c", "new", on_day: each(1, 200))
+  expect memories.items() == ["new", "old"]
+}
+
+test "a habit isn't discarded for having a pick that's dated ahead" {
+  var memories = Memories.new(2)
+  memories.pick("a", "habit", on_day: 0, times: 8)
+  memories.pick("a", "habit", on_day: each(1..=20))
+  memories.pick("b", "one-off", on_day: 0)
+  memories.pick("c", "new", on_day: 0)
+  expect memories.items() == ["habit", "new"]
+  expect memories.weight("a", "habit", on_day: 0) == 8 * one_pick
+}

@@ -65,6 +65,12 @@ fn Model.weight(self, habit: Habit) -> Int {
   Int(sum / Int(2).pow(60)) * 1024 / @phase(@now)
 }
 
+fn Model.end_period(self, habit: Habit) -> Int {
+  var later = Model { ..self, now: @period(habit.times[0]) * @half_life }
+  while later.weight(habit) > 0 { later.now += @half_life }
+  @period(later.now)
+}
+
 fn Model.pick(edit self, place: Place, item: Item) {
   same = @habits.find_where(habit => {
     habit.place == place and habit.item == item and @periods_since(habit.times[0]) <= 16
@@ -79,7 +85,10 @@ fn Model.pick(edit self, place: Place, item: Item) {
     others =
       everyone.filter(at => @habits[at].item != item or thousandths(@habits[at].place, place) == 0)
     choices = if others.is_empty() { everyone } else { others }
-    weakest = choices.sorted_by(at => (@weight(@habits[at]), @period(@habits[at].times[0])))[0]
+    weakest = choices.sorted_by(at => {
+      (@weight(@habits[at]), @end_period(@habits[at]), @period(@habits[at].times[0]))
+    })[0]
+
     var times: List<Int> = [@now]
     if others.is_empty() { times.extend(@habits[weakest].times) }
     @habits[weakest] = Habit { place, item, times }
