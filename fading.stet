@@ -45,29 +45,41 @@ pub data Count { weight: Weight, period: Period, past: Past? = none }
 pub data Past { weight: Weight, period: Period, peak: Weight, first_period: Period }
   where weight <= peak and first_period <= period
 
-pub fn Count.of_one_pick(at: Time) -> Count { Count { weight: pick_weight(at), period: at.period } }
+pub fn Count.of_one_pick(at: Time) -> Count {
+  claim result.weight_at(at) == one_pick
+
+  Count { weight: pick_weight(at), period: at.period }
+}
 
 // Returns the count with one more pick. A count never moves back to an earlier period, so a pick
 // from one goes in its past too.
 pub fn Count.with_pick(self, at: Time) -> Count {
-  weight = plus_pick(@weight_at(Time { period: at.period, tick: 0 }), at.period, at)
-  if at.period == @period { return Count { ..self, weight } }
-  if at.period > @period {
-    return Count { weight, period: at.period, past: @past_up_to(@weight, @period) }
-  }
-
-  past = if @past is some(later) and later.period > at.period {
-    Past {
-      weight: plus_pick(later.weight, later.period, at),
-      period: later.period,
-      peak: max(plus_pick(later.peak, at.period, at), weight),
-      first_period: min(later.first_period, at.period),
-    }
+  period = max(@period, at.period)
+  past = if at.period > @period {
+    @past_up_to(@weight, @period)
+  } else if at.period < @period {
+    @past_with_pick(at)
   } else {
-    @past_up_to(weight, at.period)
+    @past
   }
 
-  Count { weight: plus_pick(@weight, @period, at), period: @period, past }
+  Count { weight: plus_pick(halved(@weight, period - @period), period, at), period, past }
+}
+
+fn Count.past_with_pick(self, at: Time) -> Past {
+  weight = plus_pick(@weight_at(Time { period: at.period, tick: 0 }), at.period, at)
+  if @past is some(past) and past.period > at.period {
+    return Past {
+      weight: plus_pick(past.weight, past.period, at),
+      period: past.period,
+      peak: max(plus_pick(past.peak, at.period, at), weight),
+      first_period: min(past.first_period, at.period),
+    }
+  }
+
+  // A weight from the future doesn't fade during a period, and the pick has to go on top of that.
+  on_top = plus_pick(unfaded(@weight_at(at), at), at.period, at)
+  @past_up_to(max(weight, on_top), at.period)
 }
 
 // Returns the count's past, extended to a period that it began with this weight.
@@ -107,6 +119,13 @@ fn Past.weight_at(self, now: Time) -> Weight {
 fn faded(weight: Weight, period: Period, now: Time) -> Weight {
   if period > now.period { return halved(weight, period - now.period - 1) }
   halved(weight, now.period - period) * ticks_per_period / (ticks_per_period + now.tick)
+}
+
+// Returns what a weight must have been at the start of the period, to be this much now.
+fn unfaded(weight: Weight, now: Time) -> Weight {
+  claim faded(result, now.period, now) >= min(weight, max_weight / 2)
+
+  min((weight * (ticks_per_period + now.tick)).ceil_div(ticks_per_period), max_weight)
 }
 
 // Adds a pick to a weight that's as of the start of the pick's period, or of a later one.

@@ -90,6 +90,12 @@ test "a pick from before a count's first period is carried into each later one" 
   expect count.weight_at(hour(900)) == one_pick + one_pick / 512 + one_pick / 1024
 }
 
+test "a pick late in a period adds a whole pick to a count from the future" {
+  count = Count { weight: 100 * one_pick, period: 3 }
+  expect count.weight_at(hour(99)) == 25 * one_pick
+  expect count.with_pick(hour(99)).weight_at(hour(99)) == 26 * one_pick
+}
+
 type Hour = Int where -3000 <= it <= 3000
 
 test "in any order, a count lies between the picks that are due and all of them fresh" (
@@ -100,13 +106,15 @@ test "in any order, a count lies between the picks that are due and all of them 
   var count = Count.of_one_pick(hour(first))
   for at in rest { count = count.with_pick(hour(at)) }
 
-  all = rest + [first]
+  all = [first] + rest
   due = all.filter(at => hour(at).period <= hour(now).period)
   apart = due.sum(at => Count.of_one_pick(hour(at)).weight_at(hour(now)))
   weight = count.weight_at(hour(now))
 
-  // Before its own tick, a pick can weigh nearly two.
-  expect apart <= weight < 2 * one_pick * all.size
+  // Before its own tick, a pick can weigh nearly two. One that's out of order has to add to that
+  // until the end of its period, which can double it at the start.
+  most = if all.is_sorted() { 2 } else { 4 }
+  expect apart <= weight < most * one_pick * all.size
 
   // With no pick in the future, they only differ in that each pick apart was rounded down twice.
   if due == all { expect weight <= apart + 2 * all.size }

@@ -1,6 +1,6 @@
 // Keeps a bounded number of memories, each of which counts the picks of one item at one prompt.
 import bytes { Bytes }
-import ./fading { Count, Time, Weight, max_weight }
+import ./fading { Count, Time, Weight, max_weight, one_pick }
 import ./prompts { Prompt, full_share }
 
 pub type Limit = Int where it >= 1
@@ -22,6 +22,11 @@ pub fn Memories.record(edit self, item: Str, prompt: Prompt, at: Time) {
     after = support_of(@all, id, prompt, now)
     if id == item { after >= before } else { after <= before }
   }
+
+  // At its own time it adds a whole pick, up to a ceiling. Only taking over a memory adds more.
+  spec had = support_of(old @all, item, prompt, at)
+  claim support_of(@all, item, prompt, at) >= min(had + one_pick, max_weight / 2)
+  claim if (old @all).size < @limit { support_of(@all, item, prompt, at) <= had + one_pick }
 
   if @all.find_where(memory => memory.can_take_pick(item, prompt, at)) is some(index) {
     proof fading.pick_always_adds_weight(@all[index].picks, at)

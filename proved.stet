@@ -1,4 +1,5 @@
 // The package's rules, each as a function that makes the real calls. Users can't import this file.
+import ./fading { one_pick }
 import ./ordering
 import ./prompts { Prompt }
 import ./remembered_picks { Candidate, Picks }
@@ -72,6 +73,93 @@ pub fn rerank_around_pick(
   }
 
   (before, after)
+}
+
+// Returns the list as it's shown after an item has been picked `root` times `root` times at once.
+pub fn rerank_after_habit(
+  edit picks: Picks,
+  query: Str,
+  favorite: Candidate,
+  context: Str,
+  candidates: [Candidate],
+  root: Int,
+  now: Moment,
+) -> List<Candidate> {
+  require candidates.has(favorite), 0 <= root <= 20_000
+
+  spec prompt = Prompt.of(query, context)
+  spec start = old picks
+  spec earned = favorite.score + root * start.pick_points
+
+  // Whatever was remembered, it's first once those picks alone take it clear of the others.
+  claim if (every rival in candidates {
+    rival.id == favorite.id
+      or start.standing(rival, prompt, now) < 1024 * (earned - start.lead_margin)
+  }) {
+    result[0].id == favorite.id
+  }
+
+  pick_repeatedly(edit picks, query, favorite.id, context, root * root, now)
+  proof ordering.picks_earn_points(
+    favorite.score,
+    picks.support(favorite.id, prompt, now),
+    root,
+    start.pick_points,
+  )
+  prove picks.standing(favorite, prompt, now) >= 1024 * earned
+  prove every rival in candidates {
+    rival.id == favorite.id
+      or picks.standing(rival, prompt, now) <= start.standing(rival, prompt, now)
+  } by {
+    ordering.support_raises_total(
+      rival.score,
+      picks.support(rival.id, prompt, now),
+      start.support(rival.id, prompt, now),
+      start.pick_points,
+    )
+  }
+
+  spec picked = picks
+  shown = picks.rerank(query, candidates, context, now)
+  prove candidates.has(shown[0])
+  prove is_within(picked, prompt, now, shown[0], candidates, start.lead_margin)
+  shown
+}
+
+fn pick_repeatedly(
+  edit picks: Picks,
+  query: Str,
+  item: Str,
+  context: Str,
+  times: Size,
+  now: Moment,
+) {
+  spec prompt = Prompt.of(query, context)
+  claim has_gained(old picks, picks, item, prompt, now, times)
+
+  for done in 0..times {
+    invariant has_gained(old picks, picks, item, prompt, now, done)
+
+    picks.pick(query, item, context, now)
+  }
+}
+
+// Whether an item has gained this many fresh picks, or has 500 million, and no other has gained
+// any.
+spec fn has_gained(
+  before: Picks,
+  after: Picks,
+  item: Str,
+  prompt: Prompt,
+  now: Moment,
+  count: Int,
+) -> Bool {
+  after.settings() == before.settings()
+    and after.support(item, prompt, now)
+      >= min(before.support(item, prompt, now) + count * one_pick, 500_000_000 * one_pick)
+    and every other: Text {
+      other == item or after.support(other, prompt, now) <= before.support(other, prompt, now)
+    }
 }
 
 // Returns the list as it's shown first, and then with other candidates at another time.

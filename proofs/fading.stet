@@ -6,6 +6,31 @@ pub proof fn pick_always_adds_weight(count: Count, at: Time) {
   claim every now: Time { count.with_pick(at).weight_at(now) >= count.weight_at(now) } by {
     pick_adds_weight(count, at, now)
   }
+
+  // At the pick's own time, the difference is a whole pick.
+  claim count.with_pick(at).weight_at(at) >= min(count.weight_at(at) + one_pick, max_weight / 2)
+  claim if at.period >= count.period {
+    count.with_pick(at).weight_at(at) <= count.weight_at(at) + one_pick
+  }
+
+  pick_is_whole(count.weight_at(Time { period: at.period, tick: 0 }), at)
+  pick_is_whole(unfaded(count.weight_at(at), at), at)
+  spec next = count.with_pick(at)
+  if next.past is some(past) {
+    fading_keeps_order(
+      plus_pick(unfaded(count.weight_at(at), at), at.period, at),
+      past.weight,
+      at.period,
+      at,
+    )
+  }
+}
+
+proof fn pick_is_whole(weight: Weight, at: Time) {
+  spec expected = faded(weight, at.period, at) + one_pick
+  claim min(expected, max_weight / 2)
+    <= faded(plus_pick(weight, at.period, at), at.period, at)
+    <= expected
 }
 
 proof fn pick_adds_weight(count: Count, at: Time, now: Time) {

@@ -95,3 +95,13 @@ pub proof fn favored_item_never_sinks(
 pub proof fn support_raises_total(score: Int, a: Weight, b: Weight, pick_points: Points) {
   claim if a <= b { total(score, a, pick_points) <= total(score, b, pick_points) }
 }
+
+// A square number of fresh picks earns its root times the points for one, and more picks no less.
+pub proof fn picks_earn_points(score: Int, support: Weight, root: Size, pick_points: Points) {
+  spec earned = 1024 * (score + root * pick_points)
+  claim if support == root * root * fading.one_pick { total(score, support, pick_points) == earned }
+  claim if support >= root * root * fading.one_pick { total(score, support, pick_points) >= earned }
+
+  prove if support >= root * root * fading.one_pick { support.isqrt() >= 1024 * root }
+  prove if support == root * root * fading.one_pick { support.isqrt() == 1024 * root }
+}
