@@ -19,6 +19,7 @@ pub fn Leaders.get(self, prompt: Prompt) -> Text? {
 
 pub fn Leaders.set(edit self, prompt: Prompt, item: Str) {
   claim @get(prompt) == item
+  claim @keeps_others_of(old self, prompt)
 
   @all.retain(leader => leader.prompt != prompt)
   if @all.size == @limit { _ = @all.remove(0) }
@@ -26,3 +27,15 @@ pub fn Leaders.set(edit self, prompt: Prompt, item: Str) {
 }
 
 pub fn Leaders.forget(edit self, item: Str) { @all.retain(leader => leader.item != item) }
+
+// Whether `shown` is now the most recent, and the other prompts keep their leaders and their order.
+// If they filled the list, the one that was shown longest ago has gone.
+pub spec fn Leaders.keeps_others_of(self, before: Leaders, shown: Prompt) -> Bool {
+  others = before.all.filter(leader => leader.prompt != shown)
+  is_full = others.size == before.limit
+  @all.last()?.prompt == shown
+    and @all[..@all.size - 1] == (if is_full { others[1..] } else { others })
+    and every other: Prompt {
+      other == shown or (is_full and other == others[0].prompt) or @get(other) == before.get(other)
+    }
+}

@@ -28,6 +28,8 @@ pub fn Memories.record(edit self, item: Str, prompt: Prompt, at: Time) {
   claim support_of(@all, item, prompt, at) >= min(had + one_pick, max_weight / 2)
   claim if (old @all).size < @limit { support_of(@all, item, prompt, at) <= had + one_pick }
 
+  claim keeps_others(old @all, @all, @limit, item, prompt, at)
+
   if @all.find_where(memory => memory.can_take_pick(item, prompt, at)) is some(index) {
     proof fading.pick_always_adds_weight(@all[index].picks, at)
     @all[index].picks = @all[index].picks.with_pick(at)
@@ -85,12 +87,48 @@ pub spec fn support_of(all: [Memory], item: Str, prompt: Prompt, now: Time) -> I
   )
 }
 
+// Whether a pick has changed at most one memory. If that was of another item or prompt, there was
+// no room, and it weighed no more than any memory that doesn't support the pick.
+pub spec fn keeps_others(
+  before: [Memory],
+  after: [Memory],
+  limit: Int,
+  item: Str,
+  prompt: Prompt,
+  at: Time,
+) -> Bool {
+  any changed in 0..after.size {
+    after.size == max(before.size, changed + 1)
+      and changed <= before.size
+      and after[changed].item == item
+      and after[changed].prompt == prompt
+      and (every index, memory in before { index == changed or after[index] == memory })
+      and if before.get(changed) is some(lost) and (lost.item != item or lost.prompt != prompt) {
+        before.size == limit and every memory in before {
+          memory.supports(item, prompt) or lost.picks.weight_at(at) <= memory.picks.weight_at(at)
+        }
+      }
+  }
+}
+
 // Finds the memory that weighs least, sparing those that support the item that's being picked.
 fn most_expendable(all: [Memory], item: Str, prompt: Prompt, at: Time) -> Int {
   require not all.is_empty()
+  claim 0 <= result < all.size and every memory in all {
+    memory.supports(item, prompt)
+      or (not all[result].supports(item, prompt)
+        and all[result].picks.weight_at(at) <= memory.picks.weight_at(at))
+  }
 
   var found = 0, least = all[0].strength(at), is_spared = all[0].supports(item, prompt)
   for index, memory in all {
+    invariant 0 <= found < all.size
+      and least == all[found].strength(at)
+      and is_spared == all[found].supports(item, prompt)
+    invariant every other in all[..index] {
+      other.supports(item, prompt) or (not is_spared and least.0 <= other.picks.weight_at(at))
+    }
+
     // Most memories can be ruled out by strength, which is quicker than comparing their text.
     strength = memory.strength(at)
     if strength >= least and not is_spared { continue }

@@ -78,6 +78,14 @@ pub fn Picks.pick(edit self, query: Str, item: Str, context: Str, at: Moment) {
   }
 
   claim identical(self, Picks { ..old self, memories: @memories })
+  claim memories.keeps_others(
+    old @memories.all,
+    @memories.all,
+    @limit(),
+    item,
+    Prompt.of(query, context),
+    Time.of(at, @half_life),
+  )
 
   @memories.record(item, Prompt.of(query, context), Time.of(at, @half_life))
 }
@@ -93,9 +101,12 @@ pub fn Picks.rerank(
 ) -> List<Candidate> {
   claim is_permutation(result, candidates)
   claim identical(self, Picks { ..old self, leaders: @leaders })
-  claim if not candidates.is_empty() {
+  claim if candidates.is_empty() {
+    identical(self, old self)
+  } else {
     (old self).ranks(Prompt.of(query, context), candidates, now, result)
       and @leader(Prompt.of(query, context)) == result[0].id
+      and @leaders.keeps_others_of(old @leaders, Prompt.of(query, context))
   }
 
   if candidates.is_empty() { return [] }
