@@ -16,6 +16,10 @@ pub fn Prompt.of(typed: Str, context: Str) -> Prompt {
 }
 
 pub fn Prompt.share_with(self, other: Prompt) -> Share {
+  // A pick counts in full at its own prompt, at most half at another, and not at an unrelated one.
+  claim if self == other { result == full_share } else { result <= full_share / 2 }
+  claim @query.starts_with(other.query) or other.query.starts_with(@query) or result == 0
+
   share = query_share(@query, other.query)
   if @context == other.context { share } else { share / 4 }
 }

@@ -1,5 +1,5 @@
 // The package's rules, each as a function that makes the real calls. Users can't import this file.
-import ./fading { one_pick }
+import ./fading { Time, one_pick }
 import ./ordering
 import ./prompts { Prompt }
 import ./remembered_picks { Candidate, Picks }
@@ -160,6 +160,21 @@ spec fn has_gained(
     and every other: Text {
       other == item or after.support(other, prompt, now) <= before.support(other, prompt, now)
     }
+}
+
+// A memory that isn't dated in the future loses half its weight in a half-life, to within rounding.
+pub proof fn memories_halve(picks: Picks, now: Moment, later: Moment) {
+  require later.ms() == now.ms() + picks.settings().half_life.ms()
+
+  spec from = Time.of(now, picks.settings().half_life)
+  spec to = Time.of(later, picks.settings().half_life)
+  claim every memory in picks.remembered() {
+    if memory.picks.period <= from.period {
+      0 <= memory.picks.weight_at(from) / 2 - memory.picks.weight_at(to) <= 1
+    }
+  }
+
+  fading.every_count_halves(from, to)
 }
 
 // Returns the list as it's shown first, and then with other candidates at another time.

@@ -160,6 +160,8 @@ internal spec fn Picks.support(self, item: Str, prompt: Prompt, now: Moment) -> 
   memories.support_of(@memories.all, item, prompt, Time.of(now, @half_life))
 }
 
+internal spec fn Picks.remembered(self) -> [memories.Memory] { @memories.all }
+
 internal spec fn Picks.standing(
   self,
   candidate: Candidate,

@@ -1,4 +1,4 @@
-// Shows how a count's weight changes with a pick.
+// Shows how a count's weight changes with a pick, and with time.
 part of fading
 
 // At any time, even before a pick, a count weighs at least as much with it as it would without.
@@ -97,4 +97,25 @@ proof fn peak_covers(past: Past, weight: Weight, period: Period, now: Time) {
 proof fn halvings_add_up(weight: Weight, first: Size, second: Size) {
   require first + second <= 1 << 55
   claim halved(halved(weight, first), second) == halved(weight, first + second)
+}
+
+// A count that isn't dated in the future weighs half as much one period later.
+pub proof fn every_count_halves(now: Time, later: Time) {
+  require later.period == now.period + 1, later.tick == now.tick
+  claim every count: Count {
+    if count.period <= now.period {
+      count.weight_at(later) <= count.weight_at(now) / 2 <= count.weight_at(later) + 1
+    }
+  } by {
+    if count.period <= now.period { weight_halves(count.weight, count.period, now, later) }
+  }
+}
+
+proof fn weight_halves(weight: Weight, period: Period, now: Time, later: Time) {
+  require period <= now.period, later.period == now.period + 1, later.tick == now.tick
+  claim faded(weight, period, later)
+    <= faded(weight, period, now) / 2
+    <= faded(weight, period, later) + 1
+
+  halvings_add_up(weight, now.period - period, 1)
 }
