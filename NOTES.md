@@ -1,7 +1,7 @@
 # Notes
 
 ## Open questions
-- **Is forgetting meant to rewrite the past?** Forgetting an item deletes everything that's stored about it. It can't bring back a memory that was discarded to make room for that item, or hand the lead back to a leader that it overtook. That would take a record of all history, which the limit rules out.
+- **Is forgetting meant to rewrite the past?** Forgetting an item deletes everything that's stored about it. It can't bring back a memory that was discarded to make room for that item, hand the lead back to a leader that it overtook, or take the lead from one that followed it. That would take a record of all history, which the limit rules out.
 - **Does "never lowers" cover the passing of time?** It's taken to compare two rankings of the same candidates for the same moment, whenever the pick is dated: the list that it was picked from, and the next one. An item can still sink later, as its picks fade.
 - **How exactly must a wrong clock be undone?** A pick that's dated ahead looks just like a later one, and a memory has a fixed size. So if a memory has picks in two or more half-lives that are still to come, it weighs the most that it ever has, and only fades again once just one of them is left. That errs toward keeping a habit.
 

@@ -1,4 +1,6 @@
 // Keeps a bounded number of memories, each of which counts the picks of one item at one prompt.
+part proofs/memories
+
 import bytes { Bytes }
 import ./fading { Count, Time, Weight, max_weight, one_pick }
 import ./prompts { Prompt, full_share }
@@ -29,6 +31,7 @@ pub fn Memories.record(edit self, item: Str, prompt: Prompt, at: Time) {
   claim if (old @all).size < @limit { support_of(@all, item, prompt, at) <= had + one_pick }
 
   claim keeps_others(old @all, @all, @limit, item, prompt, at)
+  claim if (old @all).size < @limit { @all == after_pick(old @all, item, prompt, at) }
 
   if @all.find_where(memory => memory.can_take_pick(item, prompt, at)) is some(index) {
     proof fading.pick_always_adds_weight(@all[index].picks, at)
@@ -109,6 +112,14 @@ pub spec fn keeps_others(
         }
       }
   }
+}
+
+// What a pick does while there's room.
+pub spec fn after_pick(all: [Memory], item: Text, prompt: Prompt, at: Time) -> [Memory] {
+  index = all.find_where(memory => memory.can_take_pick(item, prompt, at))
+    else return all + [Memory { item, prompt, picks: Count.of_one_pick(at) }]
+
+  all[..index] + [Memory { item, prompt, picks: all[index].picks.with_pick(at) }] + all[index + 1..]
 }
 
 // Finds the memory that weighs least, sparing those that support the item that's being picked.

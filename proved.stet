@@ -1,8 +1,9 @@
 // The package's rules, each as a function that makes the real calls. Users can't import this file.
 import ./fading { Time, one_pick }
+import ./memories
 import ./ordering
 import ./prompts { Prompt }
-import ./remembered_picks { Candidate, Picks }
+import ./remembered_picks { Candidate, Picks, Settings }
 
 // Returns the list as it's shown before and after a pick.
 pub fn rerank_around_pick(
@@ -245,4 +246,37 @@ pub fn forget(edit picks: Picks, item: Str) {
   }
 
   picks.forget(item)
+}
+
+// A list was shown, and then an item may have been picked.
+pub data Visit { query: Text, context: Text, candidates: List<Candidate>, item: Text?, at: Moment }
+
+// Returns the picks after some visits and then forgetting an item, and those after the same visits
+// without its picks. Their leaders may differ, since they showed different lists.
+pub fn forget_or_never_pick(settings: Settings, visits: [Visit], forgotten: Str) -> (Picks, Picks) {
+  require visits.size <= settings.limit
+  claim result.0.remembered() == result.1.remembered()
+
+  var picks = Picks.new(settings), without = Picks.new(settings)
+  for done, visit in visits {
+    invariant picks.settings() == settings and without.settings() == settings
+    invariant picks.remembered().size <= done
+    invariant picks.remembered().filter(memory => memory.item != forgotten) == without.remembered()
+
+    _ = picks.rerank(visit.query, visit.candidates, visit.context, visit.at)
+    _ = without.rerank(visit.query, visit.candidates, visit.context, visit.at)
+    item = visit.item else continue
+    proof memories.pick_ignores_other_items(
+      picks.remembered(),
+      item,
+      Prompt.of(visit.query, visit.context),
+      Time.of(visit.at, settings.half_life),
+      forgotten,
+    )
+    picks.pick(visit.query, item, visit.context, visit.at)
+    if item != forgotten { without.pick(visit.query, item, visit.context, visit.at) }
+  }
+
+  picks.forget(forgotten)
+  (picks, without)
 }

@@ -212,6 +212,26 @@ test "a forgotten item loses its lead, and other leaders keep theirs" {
   expect picks.first_of("z", [("a", 51), ("c", 50)]) == "c"
 }
 
+// These two are where forgetting differs from never picking. See the first question in NOTES.md.
+test "forgetting doesn't hand the lead back to the leader that was overtaken" {
+  var picks = Picks.new()
+  expect picks.first_of("q", [("a", 50), ("b", 45)]) == "a"
+  picks.repeat(1, "q", "b")
+  expect picks.first_of("q", [("a", 50), ("b", 45)]) == "b"
+  picks.forget("b")
+  expect picks.first_of("q", [("a", 50), ("b", 45), ("c", 51)]) == "c"
+}
+
+test "forgetting doesn't take the lead from the item's successor" {
+  var picks = Picks.new()
+  expect picks.first_of("q", [("a", 50), ("b", 45)]) == "a"
+  picks.repeat(1, "q", "b")
+  expect picks.first_of("q", [("a", 50), ("b", 45)]) == "b"
+  expect picks.first_of("q", [("a", 50), ("c", 51)]) == "c"
+  picks.forget("b")
+  expect picks.first_of("q", [("a", 52), ("c", 51)]) == "c"
+}
+
 test "forgetting the only item leaves no trace of it" {
   var picks = Picks.new()
   picks.repeat(9, "fi", "find")

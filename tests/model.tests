@@ -202,3 +202,35 @@ test "while there's room, forgetting an item is the same as never picking it" (
   picks.forget(forgotten.name)
   expect bytes.encode(picks) == bytes.encode(without)
 }
+
+test "with lists shown between picks, forgetting leaves just the other picks and the other leads" (
+  lead_margin: SmallPoints,
+  visits: List<(Visit, [Score; 4])>,
+  forgotten: Item,
+  next_scores: [Score; 4],
+) {
+  settings = Settings { limit: visits.size + 1, half_life: 100h, lead_margin }
+  var picks = Picks.new(settings), without = Picks.new(settings), leaders = List<(Place, Text)>()
+  for (visit, scores) in visits {
+    _ = picks.ids(visit.place, scores, visit.hour)
+    picks.visit(visit)
+    if visit.item != forgotten { without.visit(visit) }
+    leaders.retain(leader => leader.0 != visit.place)
+    leaders.push((visit.place, picks.ids(visit.place, scores, visit.hour)[0]))
+  }
+
+  // `without` has never heard of the item. It's only told which of the others were last on top.
+  for (place, id) in leaders.filter(leader => leader.1 != forgotten.name) {
+    alone = [Candidate { id, score: 0 }]
+    _ = without.rerank(place.query.text, alone, place.context.name, at_hour(0))
+  }
+
+  picks.forget(forgotten.name)
+  expect bytes.encode(picks) == bytes.encode(without)
+
+  // It now only comes first where the caller scores nothing higher.
+  for (place, _) in leaders {
+    expect picks.ids(place, next_scores, 0)[0] != forgotten.name
+      or next_scores.max() == next_scores[Int(forgotten)]
+  }
+}

@@ -1,0 +1,26 @@
+// Shows that one item's memories don't depend on another's.
+part of memories
+
+// While there's room, it doesn't matter whether an item is forgotten before another's pick or
+// after.
+pub proof fn pick_ignores_other_items(
+  all: [Memory],
+  item: Text,
+  prompt: Prompt,
+  at: Time,
+  forgotten: Str,
+) {
+  spec kept = all.filter(memory => memory.item != forgotten)
+  claim after_pick(all, item, prompt, at).filter(memory => memory.item != forgotten)
+    == if item == forgotten { kept } else { after_pick(kept, item, prompt, at) }
+
+  if all.find_where(memory => memory.can_take_pick(item, prompt, at)) is some(index) {
+    spec left = all[..index].filter(memory => memory.item != forgotten)
+    spec right = all[index + 1..].filter(memory => memory.item != forgotten)
+    prove all == all[..index] + [all[index]] + all[index + 1..]
+    if item != forgotten {
+      prove kept == left + [all[index]] + right
+      prove kept.find_where(memory => memory.can_take_pick(item, prompt, at)) == left.size
+    }
+  }
+}
