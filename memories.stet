@@ -136,6 +136,8 @@ fn most_expendable(all: [Memory], item: Str, prompt: Prompt, at: Time) -> Int {
     invariant 0 <= found < all.size
       and least == all[found].strength(at)
       and is_spared == all[found].supports(item, prompt)
+
+    // Of the memories so far that could go, none is lighter than the one that was found.
     invariant every other in all[..index] {
       other.supports(item, prompt) or (not is_spared and least.0 <= other.picks.weight_at(at))
     }

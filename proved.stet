@@ -47,10 +47,6 @@ pub fn rerank_around_pick(
     } else {
       picked.standing(candidate, prompt, now) <= start.standing(candidate, prompt, now)
     }
-  } by {
-    spec was = start.support(candidate.id, prompt, now)
-    spec new = picked.support(candidate.id, prompt, now)
-    ordering.support_raises_total(candidate.score, new, was, start.pick_points)
   }
 
   // The pick has raised only this item's standing, which can't move it down.
@@ -259,7 +255,6 @@ pub fn forget_or_never_pick(settings: Settings, visits: [Visit], forgotten: Str)
 
   var picks = Picks.new(settings), without = Picks.new(settings)
   for done, visit in visits {
-    invariant picks.settings() == settings and without.settings() == settings
     invariant picks.remembered().size <= done
     invariant picks.remembered().filter(memory => memory.item != forgotten) == without.remembered()
 

@@ -14,7 +14,6 @@ pub proof fn pick_always_adds_weight(count: Count, at: Time) {
   }
 
   pick_is_whole(count.weight_at(Time { period: at.period, tick: 0 }), at)
-  pick_is_whole(unfaded(count.weight_at(at), at), at)
   spec next = count.with_pick(at)
   if next.past is some(past) {
     fading_keeps_order(
@@ -70,7 +69,6 @@ proof fn late_pick_adds_weight(count: Count, at: Time, now: Time) {
     if past.period <= now.period {
       spec gap = past.period - earlier.period
       halvings_add_up(earlier.weight, gap, now.period - past.period)
-      prove halved(earlier.weight, gap) <= past.weight
       fading_keeps_order(halved(earlier.weight, gap), past.weight, past.period, now)
     }
   }
@@ -80,7 +78,6 @@ proof fn past_covers(past: Past, earlier: Past, now: Time) {
   require earlier.peak <= past.peak, past.first_period <= earlier.first_period
   claim if now.period < past.period { earlier.weight_at(now) <= past.weight_at(now) }
 
-  peak_covers(past, earlier.weight, earlier.period, now)
   peak_covers(past, earlier.peak, earlier.first_period, now)
 }
 

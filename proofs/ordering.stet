@@ -101,7 +101,4 @@ pub proof fn picks_earn_points(score: Int, support: Weight, root: Size, pick_poi
   spec earned = 1024 * (score + root * pick_points)
   claim if support == root * root * fading.one_pick { total(score, support, pick_points) == earned }
   claim if support >= root * root * fading.one_pick { total(score, support, pick_points) >= earned }
-
-  prove if support >= root * root * fading.one_pick { support.isqrt() >= 1024 * root }
-  prove if support == root * root * fading.one_pick { support.isqrt() == 1024 * root }
 }
