@@ -90,6 +90,11 @@ test "a pick from before a count's first period is carried into each later one" 
   expect count.weight_at(hour(900)) == one_pick + one_pick / 512 + one_pick / 1024
 }
 
+test "a pick from before a count's last two periods adds to its peak" {
+  count = Count { weight: 64 * one_pick, period: 0 }.with_pick(hour(300)).with_pick(hour(900))
+  expect count.with_pick(hour(each(-200, 0, 200))).weight_at(hour(0)) == 65 * one_pick
+}
+
 test "a pick late in a period adds a whole pick to a count from the future" {
   count = Count { weight: 100 * one_pick, period: 3 }
   expect count.weight_at(hour(99)) == 25 * one_pick

@@ -12,6 +12,8 @@ pub data Prompt { query: Text, context: Text }
 // The query is stored decomposed, so that a character which is still being composed, such as a
 // Korean syllable or a letter that will get an accent, is a prefix of the finished one.
 pub fn Prompt.of(typed: Str, context: Str) -> Prompt {
+  claim result.context == context
+
   Prompt { query: unicode.nfd(unicode.name_key(typed)), context }
 }
 

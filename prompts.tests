@@ -16,6 +16,19 @@ test "case, outer spaces and the encoding of accents don't matter" {
   expect share("CAFÉ", "cafe\u{301}") == full_share
 }
 
+test "inner spaces, punctuation and the end of a long query all matter" {
+  expect share("git log", each("gitlog", "git-log", "git  log")) == 0
+  long = "x".repeat(499)
+  expect share(long + "a", long + "b") == 0
+  expect share("x".repeat(99), long) == 100
+  expect share("", long) == 1
+}
+
+test "contexts are compared exactly" {
+  other = each("Café", " café", "cafe\u{301}", "caf", "")
+  expect Prompt.of("fi", "café").share_with(Prompt.of("fi", other)) == 250
+}
+
 test "lengths are counted in characters, and an accent is one of its own" {
   expect share("ок", "окно") == share("fi", "file")
   expect share("фа", "файл") == share("fi", "files")

@@ -69,6 +69,16 @@ test "a picked item that isn't a candidate doesn't appear" {
   expect picks.shown("fi") == "file filter find"
 }
 
+test "ids are compared exactly, for credit, for the lead and for forgetting" {
+  other = each("Café", " café", "cafe\u{301}", "caf", "")
+  var picks = Picks.new()
+  picks.repeat(1, "q", "café")
+  expect picks.first_of("q", [("café", 50)]) == "café"
+  expect picks.first_of("q", [(other, 50), ("a", 51)]) == "a"
+  picks.forget(other)
+  expect picks.memory_count() == 1
+}
+
 test "candidates that share an id all come back, and all rise" {
   var picks = Picks.new()
   picks.repeat(1, "", "a")
