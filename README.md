@@ -26,7 +26,7 @@ demo/main.stet follows a palette as a habit forms and is replaced.
 | `forget(item)` | Deletes everything that's remembered about an item. |
 | `memory_count()`, `limit()` | How many memories there are, and can be. |
 
-To keep the picks between runs, `import bytes`, save `bytes.encode(picks)`, and load it with `bytes.try_decode<Picks>(saved)`. The bytes include the settings and the queries that were typed. The package reads no clock and no files.
+To keep the picks between runs, `import bytes`, save `bytes.encode(picks)`, and load it with `bytes.try_decode<Picks>(saved)`. The bytes include the settings and the queries that were typed. Those from the package's first version still load, but that version can't read newer ones. The package reads no clock and no files.
 
 ## Settings
 Pass any of these, as in `Picks.new(Settings { limit: 200 })`. Scores are whole numbers, and higher is better. The defaults suit scores from 0 to about 100, so scale the last two to match yours.
@@ -50,13 +50,27 @@ Each call scans all the memories. In bench/main.stet, with 1,000 memories, a pic
 
 ## What's proved
 - Reranking returns exactly the candidates supplied.
+- Your settings are kept as you gave them, and are the ones that the rules below use.
 - If you rerank, pick an item, and rerank the same candidates with the same query, context and `now`, the item is no lower, even if a memory was discarded. That's for any `now`, and any date on the pick.
+- At its own time, query and context, a pick adds at least one whole pick to its item, up to 500 million, and nothing to any other. Picking a candidate n × n times at one moment puts it first, if its score plus n × `pick_points` beats what each of the others had by more than the margin. That's for n up to 20,000.
+- A memory that isn't dated in the future loses half its weight in one half-life, to within rounding.
+- A pick changes at most one memory. While there's room, it leaves alone those of other items, queries and contexts. One that it discards weighs no more, by the pick's date, than any that doesn't support the picked item.
+- A memory counts in full for its own query and context, at most half for any other, and not at all where neither query is a prefix of the other.
 - After an item is forgotten, no memory or lead names it, and only your score for it counts. Every other item keeps its credit and its leads.
+- If you show at most `limit` lists, pick from any of them and then forget an item, the memories are just as if it had never been picked. The leaders may not be (see NOTES.md).
 - There are never more memories than the limit, or more leaders.
-- From one reranking to the next of the same query and context, the leader stays first if it's still a candidate and nothing beats it by more than the margin. Otherwise the best candidate comes first. A pick changes no leader.
+- From one reranking to the next of the same query and context, the leader stays first if it's still a candidate and nothing beats it by more than the margin. Otherwise the best candidate comes first.
+- A pick changes no leader, and nor does an empty list. Reranking keeps the leaders of other queries and contexts, except that if those fill the limit, the one that was shown longest ago is dropped.
 - Nothing overflows or is indexed out of range.
 
-The laws that span several calls are in proved.stet.
+The laws that span several calls are in proved.stet. The proofs take "the same query" from the code, and assume that Stet's libraries do what they claim.
 
 ## What's only tested
-How much a pick is worth is only tested: the fading, the shares, the matching of queries, and that repeated picks make an item rise. So are the choice of which memory or leader to discard, that a leader survives the reranking of other queries, and saving and loading. tests/model.tests compares generated sessions with a plain model. The ranges of the settings, and the limit in bytes that are loaded, are checked at run time.
+- Which queries count as the same, and the exact shares for a prefix or another context.
+- Fading within a half-life, and what a memory weighs when some of its picks are in the future.
+- Which memory is discarded when several weigh the same, or all support the pick.
+- The default settings, and saving and loading.
+
+tests/model.tests compares generated sessions with a plain model, with generated settings and a clock that moves forward. Clocks that go back are tested against the rules there, and against upper and lower bounds in fading.tests.
+
+The ranges of the settings, and the limits and ranges in bytes that are loaded, are checked at run time.

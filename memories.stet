@@ -25,7 +25,7 @@ pub fn Memories.record(edit self, item: Str, prompt: Prompt, at: Time) {
     if id == item { after >= before } else { after <= before }
   }
 
-  // At its own time it adds a whole pick, up to a ceiling. Only taking over a memory adds more.
+  // At its own time it adds a whole pick, up to a ceiling. While there's room, it adds no more.
   spec had = support_of(old @all, item, prompt, at)
   claim support_of(@all, item, prompt, at) >= min(had + one_pick, max_weight / 2)
   claim if (old @all).size < @limit { support_of(@all, item, prompt, at) <= had + one_pick }
