@@ -51,6 +51,14 @@ test "of memories that have faded to nothing, the oldest goes" {
   expect memories.items() == ["new", "old"]
 }
 
+test "a habit isn't discarded to keep a weaker memory of the item that's being picked" {
+  var memories = Memories.new(2)
+  memories.pick("f", "find", on_day: each(0, 380, 399, 400))
+  memories.pick("z", "zoom", on_day: 400, times: 100)
+  memories.pick("fi", "find", on_day: 400)
+  expect memories.weight("z", "zoom", on_day: 400) == 100 * one_pick
+}
+
 test "a pick doesn't push out a memory that supports it" {
   var memories = Memories.new(2)
   memories.pick("fil", "find", on_day: 0, times: 8)
