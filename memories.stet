@@ -91,7 +91,7 @@ pub spec fn support_of(all: [Memory], item: Str, prompt: Prompt, now: Time) -> I
 }
 
 // Whether a pick has changed at most one memory. If that was of another item or prompt, there was
-// no room, and it weighed no more than any memory that doesn't support the pick.
+// no room, and no lighter memory has stayed, except one of this item that's dated after the pick.
 pub spec fn keeps_others(
   before: [Memory],
   after: [Memory],
@@ -108,7 +108,8 @@ pub spec fn keeps_others(
       and (every index, memory in before { index == changed or after[index] == memory })
       and if before.get(changed) is some(lost) and (lost.item != item or lost.prompt != prompt) {
         before.size == limit and every memory in before {
-          memory.supports(item, prompt) or lost.picks.weight_at(at) <= memory.picks.weight_at(at)
+          lost.picks.weight_at(at) <= memory.picks.weight_at(at)
+            or (memory.item == item and memory.picks.period > at.period)
         }
       }
   }
