@@ -46,8 +46,8 @@ pub fn Memories.record(edit self, item: Str, prompt: Prompt, at: Time) {
 
   index = most_expendable(@all, item, prompt, at)
 
-  // If every memory supports this item, dropping one could cost it more than the pick adds. So the
-  // new memory takes over the old one's picks.
+  // Dropping a memory that supports this item could cost it more than the pick adds. So the new
+  // memory takes over the old one's picks.
   picks = if @all[index].supports(item, prompt) {
     proof fading.pick_always_adds_weight(@all[index].picks, at)
     @all[index].picks.with_pick(at)
@@ -123,39 +123,16 @@ pub spec fn after_pick(all: [Memory], item: Text, prompt: Prompt, at: Time) -> [
   all[..index] + [Memory { item, prompt, picks: all[index].picks.with_pick(at) }] + all[index + 1..]
 }
 
-// Finds the memory that weighs least, sparing those that support the item that's being picked.
+// Finds the memory that weighs least. It spares one that the pick would have to take over out of
+// order, since a count only has a summary of its past.
 fn most_expendable(all: [Memory], item: Str, prompt: Prompt, at: Time) -> Int {
   require not all.is_empty()
-  claim 0 <= result < all.size and every memory in all {
-    memory.supports(item, prompt)
-      or (not all[result].supports(item, prompt)
-        and all[result].picks.weight_at(at) <= memory.picks.weight_at(at))
-  }
+  claim never panics
 
-  var found = 0, least = all[0].strength(at), is_spared = all[0].supports(item, prompt)
-  for index, memory in all {
-    invariant 0 <= found < all.size
-      and least == all[found].strength(at)
-      and is_spared == all[found].supports(item, prompt)
-
-    // Of the memories so far that could go, none is lighter than the one that was found.
-    invariant every other in all[..index] {
-      other.supports(item, prompt) or (not is_spared and least.0 <= other.picks.weight_at(at))
-    }
-
-    // Most memories can be ruled out by strength, which is quicker than comparing their text.
-    strength = memory.strength(at)
-    if strength >= least and not is_spared { continue }
-
-    supports = memory.supports(item, prompt)
-    if (supports, strength) < (is_spared, least) {
-      found = index
-      least = strength
-      is_spared = supports
-    }
-  }
-
-  found
+  all.find_min_by(memory => {
+    is_spared = memory.picks.period > at.period and memory.supports(item, prompt)
+    (is_spared, memory.strength(at))
+  }) else panic("there's at least one memory")
 }
 
 // By a clock that's years ahead every memory weighs nothing, so a tie goes by which lasts longer.

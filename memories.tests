@@ -59,12 +59,29 @@ test "a habit isn't discarded to keep a weaker memory of the item that's being p
   expect memories.weight("z", "zoom", on_day: 400) == 100 * one_pick
 }
 
-test "a pick doesn't push out a memory that supports it" {
+test "if the weakest memory supports a pick, the new one takes over its picks" {
   var memories = Memories.new(2)
   memories.pick("fil", "find", on_day: 0, times: 8)
   memories.pick("z", "zoom", on_day: 0, times: 9)
   memories.pick("fi", "find", on_day: 0)
-  expect memories.weight("fi", "find", on_day: 0) == 4 * one_pick
+  expect memories.weight("fi", "find", on_day: 0) == 9 * one_pick
+  expect memories.weight("z", "zoom", on_day: 0) == 9 * one_pick
+}
+
+test "a pick doesn't take over its item's picks from an unrelated query" {
+  var memories = Memories.new(1)
+  memories.pick("z", "find", on_day: 0, times: 8)
+  memories.pick("fi", "find", on_day: 0)
+  expect memories.weight("fi", "find", on_day: 0) == one_pick
+}
+
+// Taking it over would keep all 20 of those picks at full weight from today until their date.
+test "a pick spares a memory that supports it and is dated later" {
+  var memories = Memories.new(2)
+  for day_ahead in [9000, 9001] { memories.pick("fi", "find", on_day: day_ahead, times: 10) }
+  memories.pick("z", "zoom", on_day: 0)
+  memories.pick("fi", "find", on_day: 0)
+  expect memories.weight("fi", "find", on_day: 2) == one_pick / 4
 }
 
 test "if every memory supports a pick, the new one takes over the weakest" {

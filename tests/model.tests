@@ -81,16 +81,17 @@ fn Model.pick(edit self, place: Place, item: Item) {
   } else if @habits.size < @limit {
     @habits.push(Habit { place, item, times: [@now] })
   } else {
-    everyone = List.filled_by(@habits.size, at => at)
-    others =
-      everyone.filter(at => @habits[at].item != item or thousandths(@habits[at].place, place) == 0)
-    choices = if others.is_empty() { everyone } else { others }
-    weakest = choices.sorted_by(at => {
-      (@weight(@habits[at]), @end_period(@habits[at]), @period(@habits[at].times[0]))
-    })[0]
+    weakest = List
+      .filled_by(@habits.size, at => at)
+      .sorted_by(at => {
+        (@weight(@habits[at]), @end_period(@habits[at]), @period(@habits[at].times[0]))
+      })[0]
 
     var times: List<Int> = [@now]
-    if others.is_empty() { times.extend(@habits[weakest].times) }
+    if @habits[weakest].item == item and thousandths(@habits[weakest].place, place) > 0 {
+      times.extend(@habits[weakest].times)
+    }
+
     @habits[weakest] = Habit { place, item, times }
   }
 }
