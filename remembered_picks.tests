@@ -134,6 +134,17 @@ test "picks are worth the caller's points times their square root" {
   expect picks.is_worth(root * pick_points, day(0))
 }
 
+test "two new habits both grow when the memory is full of one-offs from a moment ago" {
+  var picks = Picks.new(Settings { limit: 5 })
+  for n in 0..5 { picks.repeat(1, "once", "one-off {n}") }
+  for n in 1..=16 {
+    picks.pick("q", "b", "", day(0) + 1s * n)
+    picks.pick("z", "zoom", "", day(0) + 1s * n)
+  }
+
+  expect picks.is_worth(80, day(0) + 16s)
+}
+
 test "picks fade by the caller's half-life" {
   half_life = each(1ms, 1500ms, 1h, 24h * 3650)
   var picks = Picks.new(Settings { half_life })
