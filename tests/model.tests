@@ -25,8 +25,9 @@ type Wait = Int where 0 <= it <= 1800
 data Place { query: Query, context: Context }
 type Step = pick(Place, Item) | rerank(Place, List<(Item, Score)>) | forget(Item) | wait(Wait)
 
-// The model keeps the time of every pick, in milliseconds. The latest is first.
-data Habit { place: Place, item: Item, times: List<Int> }
+// The model keeps the time of every pick, in milliseconds. The latest is first. Picks are numbered,
+// and `began` is the one that made the habit.
+data Habit { place: Place, item: Item, times: List<Int>, began: Int }
 
 type Model {
   limit: Int,
@@ -34,6 +35,7 @@ type Model {
   pick_points: Int,
   lead_margin: Int,
   now: Int,
+  pick_count: Int = 0,
   habits: List<Habit> = [],
   leaders: List<(Place, Item)> = [],
 }
@@ -72,6 +74,7 @@ fn Model.end_period(self, habit: Habit) -> Int {
 }
 
 fn Model.pick(edit self, place: Place, item: Item) {
+  @pick_count += 1
   same = @habits.find_where(habit => {
     habit.place == place and habit.item == item and @periods_since(habit.times[0]) <= 16
   })
@@ -79,12 +82,13 @@ fn Model.pick(edit self, place: Place, item: Item) {
   if same is some(at) {
     @habits[at].times.insert(0, @now)
   } else if @habits.size < @limit {
-    @habits.push(Habit { place, item, times: [@now] })
+    @habits.push(Habit { place, item, times: [@now], began: @pick_count })
   } else {
     weakest = List
       .filled_by(@habits.size, at => at)
       .sorted_by(at => {
-        (@weight(@habits[at]), @end_period(@habits[at]), @period(@habits[at].times[0]))
+        habit = @habits[at]
+        (@weight(habit), @end_period(habit), @period(habit.times[0]), habit.began)
       })[0]
 
     var times: List<Int> = [@now]
@@ -92,7 +96,7 @@ fn Model.pick(edit self, place: Place, item: Item) {
       times.extend(@habits[weakest].times)
     }
 
-    @habits[weakest] = Habit { place, item, times }
+    @habits[weakest] = Habit { place, item, times, began: @pick_count }
   }
 }
 
@@ -154,6 +158,30 @@ test "it ranks just as the model does" (
     }
 
     expect picks.memory_count() == model.habits.size
+  }
+}
+
+// The gaps between picks are of every size, from none at all to hundreds of half-lives.
+type GapBits = Int where 0 <= it <= 40
+
+test "of items that are each picked once, the latest are the ones that are remembered" (
+  limit: SmallLimit,
+  half_life: HalfLifeMs,
+  start: StartMs,
+  gaps: List<GapBits>,
+) {
+  var picks = Picks.new(Settings { limit, half_life: Duration.from_ms(half_life) })
+  var now = Moment.from_ms(start)
+  for n, bits in gaps {
+    now += Duration.from_ms((1 << bits) - 1)
+    picks.pick("q", "item {n}", "", now)
+  }
+
+  for n in 0..gaps.size {
+    count = picks.memory_count()
+    picks.forget("item {n}")
+    was_remembered = picks.memory_count() < count
+    expect was_remembered == (n >= gaps.size - limit)
   }
 }
 
