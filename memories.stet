@@ -9,6 +9,7 @@ pub type Limit = Int where it >= 1
 
 pub data Memory { item: Text, prompt: Prompt, picks: Count }
 
+// The newest is last, which settles ties between picks that are too close in time to weigh apart.
 pub type Memories { pub readonly limit: Limit, pub readonly all: List<Memory> }
   claim @all.size <= @limit
 
@@ -44,18 +45,18 @@ pub fn Memories.record(edit self, item: Str, prompt: Prompt, at: Time) {
     return
   }
 
-  index = most_expendable(@all, item, prompt, at)
+  lost = @all.remove(most_expendable(@all, item, prompt, at))
 
   // Dropping a memory that supports this item could cost it more than the pick adds. So the new
   // memory takes over the old one's picks.
-  picks = if @all[index].supports(item, prompt) {
-    proof fading.pick_always_adds_weight(@all[index].picks, at)
-    @all[index].picks.with_pick(at)
+  picks = if lost.supports(item, prompt) {
+    proof fading.pick_always_adds_weight(lost.picks, at)
+    lost.picks.with_pick(at)
   } else {
     Count.of_one_pick(at)
   }
 
-  @all[index] = Memory { item, prompt, picks }
+  @all.push(Memory { item, prompt, picks })
 }
 
 pub fn Memories.forget(edit self, item: Str) { @all.retain(memory => memory.item != item) }
@@ -90,8 +91,8 @@ pub spec fn support_of(all: [Memory], item: Str, prompt: Prompt, now: Time) -> I
   )
 }
 
-// Whether a pick has changed at most one memory. If that was of another item or prompt, there was
-// no room, and no lighter memory has stayed, except one of this item that's dated after the pick.
+// Whether a pick has only changed or added a memory of its own item and prompt. If there was no
+// room to add one, it may have discarded one other. The rest keep their order.
 pub spec fn keeps_others(
   before: [Memory],
   after: [Memory],
@@ -100,19 +101,34 @@ pub spec fn keeps_others(
   prompt: Prompt,
   at: Time,
 ) -> Bool {
-  any changed in 0..after.size {
-    after.size == max(before.size, changed + 1)
-      and changed <= before.size
-      and after[changed].item == item
-      and after[changed].prompt == prompt
-      and (every index, memory in before { index == changed or after[index] == memory })
-      and if before.get(changed) is some(lost) and (lost.item != item or lost.prompt != prompt) {
-        before.size == limit and every memory in before {
-          lost.picks.weight_at(at) <= memory.picks.weight_at(at)
-            or (memory.item == item and memory.picks.period > at.period)
-        }
-      }
+  is_joined = after.size == before.size and any own in 0..after.size {
+    before[own].is_of(item, prompt)
+      and after[own].is_of(item, prompt)
+      and every index, memory in before { index == own or after[index] == memory }
   }
+
+  if is_joined { return true }
+  if after.last() is not some(newest) or not newest.is_of(item, prompt) { return false }
+
+  others = after[..after.size - 1]
+  others == before
+    or (before.size == limit and any lost in 0..before.size {
+      others == before[..lost] + before[lost + 1..] and may_discard(before, lost, item, at)
+    })
+}
+
+// Whether no memory that stays is lighter than the lost one, or is older and has the same picks.
+// That leaves out those of the picked item that are dated after the pick.
+spec fn may_discard(all: [Memory], lost: Int, item: Str, at: Time) -> Bool {
+  0 <= lost < all.size and every index, memory in all {
+    (memory.item == item and memory.picks.period > at.period)
+      or (all[lost].picks.weight_at(at) <= memory.picks.weight_at(at)
+        and (lost <= index or all[lost].picks != memory.picks))
+  }
+}
+
+spec fn Memory.is_of(self, item: Str, prompt: Prompt) -> Bool {
+  @item == item and @prompt == prompt
 }
 
 // What a pick does while there's room.
@@ -123,8 +139,8 @@ pub spec fn after_pick(all: [Memory], item: Text, prompt: Prompt, at: Time) -> [
   all[..index] + [Memory { item, prompt, picks: all[index].picks.with_pick(at) }] + all[index + 1..]
 }
 
-// Finds the memory that weighs least. It spares one that the pick would have to take over out of
-// order, since a count only has a summary of its past.
+// Finds the memory that weighs least, or the first of several. It spares one that the pick would
+// have to take over out of order, since a count only has a summary of its past.
 fn most_expendable(all: [Memory], item: Str, prompt: Prompt, at: Time) -> Int {
   require not all.is_empty()
   claim never panics
