@@ -31,6 +31,13 @@ pub fn Memories.record(edit self, item: Str, prompt: Prompt, at: Time) {
   claim support_of(@all, item, prompt, at) >= min(had + one_pick, max_weight / 2)
   claim if (old @all).size < @limit { support_of(@all, item, prompt, at) <= had + one_pick }
 
+  // While there's room, no other item loses any.
+  claim if (old @all).size < @limit {
+    every now: Time, id: Text {
+      id == item or support_of(@all, id, prompt, now) == support_of(old @all, id, prompt, now)
+    }
+  }
+
   claim keeps_others(old @all, @all, @limit, item, prompt, at)
   claim if (old @all).size < @limit { @all == after_pick(old @all, item, prompt, at) }
 

@@ -62,7 +62,74 @@ pub fn rerank_around_pick(
       from,
       to,
       start.leader(prompt),
+      picked.leader(prompt),
       start.lead_margin,
+      before,
+      after,
+      place,
+    )
+  }
+
+  (before, after)
+}
+
+// Returns the list as it would be shown without a pick and with it, while there's room. NOTES.md
+// says how it can differ once the memory is full.
+pub fn rerank_without_and_with_pick(
+  picks: Picks,
+  query: Str,
+  item: Str,
+  context: Str,
+  candidates: [Candidate],
+  at: Moment,
+  now: Moment,
+) -> (List<Candidate>, List<Candidate>) {
+  require picks.memory_count() < picks.limit()
+  claim every place, candidate in result.0 {
+    if candidate.id == item {
+      result.1.size == result.0.size and any higher in 0..=place { result.1[higher].id == item }
+    }
+  }
+
+  var unchanged = copy picks, changed = copy picks
+  changed.pick(query, item, context, at)
+  spec picked = changed
+  before = unchanged.rerank(query, candidates, context, now)
+  after = changed.rerank(query, candidates, context, now)
+
+  spec prompt = Prompt.of(query, context)
+  spec from = picks.standings(prompt, candidates, now)
+  spec to = picked.standings(prompt, candidates, now)
+  prove every candidate in candidates {
+    if candidate.id == item {
+      picked.support(candidate.id, prompt, now) >= picks.support(candidate.id, prompt, now)
+    } else {
+      picked.support(candidate.id, prompt, now) == picks.support(candidate.id, prompt, now)
+    }
+  }
+
+  prove every candidate in candidates {
+    if candidate.id == item {
+      picked.standing(candidate, prompt, now) >= picks.standing(candidate, prompt, now)
+    } else {
+      picked.standing(candidate, prompt, now) == picks.standing(candidate, prompt, now)
+    }
+  }
+
+  prove ordering.favors(item, candidates, from, to)
+  prove every place, candidate in before {
+    if candidate.id == item {
+      after.size == before.size and any higher in 0..=place { after[higher].id == item }
+    }
+  } by {
+    ordering.favored_item_never_sinks(
+      item,
+      candidates,
+      from,
+      to,
+      picks.leader(prompt),
+      picked.leader(prompt),
+      picks.lead_margin,
       before,
       after,
       place,

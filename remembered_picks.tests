@@ -172,6 +172,19 @@ test "picks that are dated ahead don't lower their item today" {
   }
 }
 
+// This is where a pick and a steady leader conflict. See the second question in NOTES.md.
+test "a pick that discards a challenger's memory keeps the old leader above its item" {
+  var picks = Picks.new(Settings { limit: 1, pick_points: 4 })
+  expect picks.first_of("q", [("leader", 50)]) == "leader"
+  picks.repeat(1, "q", "challenger")
+  var unpicked = copy picks
+  picks.repeat(1, "q", "item")
+
+  candidates = scored([("leader", 50), ("challenger", 58), ("item", 52)])
+  expect unpicked.rerank("q", candidates, "", day(0))[1].id == "item"
+  expect picks.rerank("q", candidates, "", day(0)) == candidates
+}
+
 test "picking two items in turn doesn't swap them back and forth" {
   var picks = Picks.new()
   picks.repeat(1, "q", "b")

@@ -15,6 +15,23 @@ pub spec fn favors(item: Str, candidates: [Candidate], before: [Total], after: [
     }
 }
 
+// Whether the second of two rankings has the first one's front as its leader. Or it may have the
+// same leader as the first, if the other items' totals are the same too.
+spec fn follows(
+  item: Str,
+  candidates: [Candidate],
+  before: [Total],
+  after: [Total],
+  leader: Text?,
+  front_id: Text,
+  next_leader: Text?,
+) -> Bool {
+  next_leader == front_id
+    or (next_leader == leader and every at, candidate in candidates {
+      candidate.id == item or after.get(at) == before.get(at)
+    })
+}
+
 // Nothing goes before a favored entry that didn't already.
 proof fn nothing_overtakes(
   item: Str,
@@ -22,6 +39,7 @@ proof fn nothing_overtakes(
   before: [Total],
   after: [Total],
   leader: Text?,
+  next_leader: Text?,
   margin: Points,
   first: Int,
   next_first: Int,
@@ -29,15 +47,16 @@ proof fn nothing_overtakes(
 ) {
   require favors(item, candidates, before, after)
   require is_front(candidates, before, leader, margin, first)
-  require is_front(candidates, after, candidates[first].id, margin, next_first)
+  require is_front(candidates, after, next_leader, margin, next_first)
+  require follows(item, candidates, before, after, leader, candidates[first].id, next_leader)
   require 0 <= at < candidates.size, candidates[at].id == item
   claim every other in 0..candidates.size {
     if precedes(after, next_first, other, at) { precedes(before, first, other, at) }
   }
 
   // A favored leader keeps its lead, since it was within the margin and has only gained.
-  prove if candidates[first].id == item {
-    can_hold_lead(candidates, after, candidates[first].id, margin)
+  prove if candidates[first].id == item and next_leader == item {
+    can_hold_lead(candidates, after, next_leader, margin)
   }
 }
 
@@ -54,13 +73,14 @@ proof fn place_is_count(totals: [Total], first: Int, sorted: [Int], place: Int) 
   prove sorted[place..].count(other => precedes(totals, first, other, entry)) == 0
 }
 
-// Compares two rankings, where the second has the first one's front as its leader.
+// Compares two rankings, where the second follows the first.
 pub proof fn favored_item_never_sinks(
   item: Str,
   candidates: [Candidate],
   before: [Total],
   after: [Total],
   leader: Text?,
+  next_leader: Text?,
   margin: Points,
   shown: [Candidate],
   next_shown: [Candidate],
@@ -68,7 +88,8 @@ pub proof fn favored_item_never_sinks(
 ) {
   require favors(item, candidates, before, after), 0 <= place < shown.size, shown[place].id == item
   require is_ranking(candidates, before, leader, margin, shown)
-  require is_ranking(candidates, after, shown[0].id, margin, next_shown)
+  require is_ranking(candidates, after, next_leader, margin, next_shown)
+  require follows(item, candidates, before, after, leader, shown[0].id, next_leader)
   claim next_shown.size == shown.size
     and any next_place in 0..=place { next_shown[next_place].id == item }
 
@@ -80,14 +101,16 @@ pub proof fn favored_item_never_sinks(
   prove is_front(candidates, before, leader, margin, first)
     and is_arranged(candidates, before, first, shown)
   spec next_first = indexes.find_where(
-    at => is_front(candidates, after, shown[0].id, margin, at)
+    at => is_front(candidates, after, next_leader, margin, at)
       and is_arranged(candidates, after, at, next_shown)
   ) else 0
-  prove is_front(candidates, after, shown[0].id, margin, next_first)
+  prove is_front(candidates, after, next_leader, margin, next_first)
     and is_arranged(candidates, after, next_first, next_shown)
   spec entry = indexes.find_where(at => place_of(before, first, at) == place) else 0
   prove 0 <= entry < candidates.size and place_of(before, first, entry) == place
-  nothing_overtakes(item, candidates, before, after, leader, margin, first, next_first, entry)
+  nothing_overtakes(
+    item, candidates, before, after, leader, next_leader, margin, first, next_first, entry,
+  )
   spec next_place = place_of(after, next_first, entry)
   prove next_place <= place
 }
