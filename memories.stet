@@ -172,6 +172,13 @@ fn Memory.supports(self, item: Str, prompt: Prompt) -> Bool {
 }
 
 fn Memory.weight_for(self, prompt: Prompt, now: Time) -> Weight {
+  // It counts in full at its own prompt, at most half at another, and not at an unrelated one.
+  spec weight = @picks.weight_at(now)
+  claim if @prompt == prompt { result == weight } else { result <= weight / 2 }
+  claim @prompt.query.starts_with(prompt.query)
+    or prompt.query.starts_with(@prompt.query)
+    or result == 0
+
   share = @prompt.share_with(prompt)
   if share == 0 { 0 } else { @picks.weight_at(now) * share / full_share }
 }
