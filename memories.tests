@@ -142,3 +142,35 @@ test "a habit isn't discarded for having a pick that's dated ahead" {
   expect memories.items() == ["habit", "new"]
   expect memories.weight("a", "habit", on_day: 0) == 8 * one_pick
 }
+
+// These three are open questions in NOTES.md.
+test "two picks that are dated ahead bring back a habit that had faded" {
+  var memories = Memories.new(9)
+  memories.pick("fi", "find", on_day: 0, times: 64)
+  memories.pick("fi", "find", on_day: 16)
+  memories.pick("fi", "find", on_day: 25)
+  expect memories.weight("fi", "find", on_day: 17) == (one_pick + one_pick / 1024) / 2
+  memories.pick("fi", "find", on_day: 30)
+  expect memories.weight("fi", "find", on_day: 17) == 64 * one_pick
+}
+
+test "a pick that's reported half-lives late discards what weighed least by its own date" {
+  var memories = Memories.new(2)
+  memories.pick("a", "one-off", on_day: 0)
+  memories.pick("b", "habit", on_day: 5, times: 8)
+  memories.pick("c", "late", on_day: 0)
+  expect memories.items() == ["late", "one-off"]
+}
+
+test "new habits push each other out until an old one weighs no more than a pick" {
+  var memories = Memories.new(2)
+  memories.pick("a", "old", on_day: 0, times: 4)
+  for on_day in 0..=2 {
+    for _ in 0..9 {
+      memories.pick("b", "first", on_day)
+      memories.pick("c", "second", on_day)
+    }
+
+    expect memories.items() == if on_day < 2 { ["old", "second"] } else { ["first", "second"] }
+  }
+}

@@ -39,6 +39,11 @@ test "a character that's still being composed is a prefix of the finished one" {
   expect share("cafe", "café") == 416
 }
 
+test "a mark that's stored before an earlier one, or a dotless i, makes another query" {
+  expect share("viê", "việt") == 0
+  expect share("I", "ı") == 0
+}
+
 test "a pick counts a quarter as much in another context" {
   expect Prompt.of("fi", "editor").share_with(Prompt.of("fi", "terminal")) == 250
   expect Prompt.of("fi", "editor").share_with(Prompt.of("file", "terminal")) == 75

@@ -153,6 +153,12 @@ test "picks fade by the caller's half-life" {
   expect picks.is_worth(10, day(0) + half_life * 4)
 }
 
+test "a half-life is rounded down to whole milliseconds" {
+  var picks = Picks.new(Settings { half_life: 1999us })
+  picks.repeat(4, "q", "b")
+  expect picks.is_worth(20, day(0) + 2ms)
+}
+
 test "picks that are dated in the future fade with their distance from now" {
   var picks = Picks.new(Settings { half_life: 1h })
   picks.repeat(4, "q", "b")
