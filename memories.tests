@@ -84,6 +84,14 @@ test "a pick spares a memory that supports it and is dated later" {
   expect memories.weight("fi", "find", on_day: 2) == one_pick / 4
 }
 
+test "a pick doesn't spare its item's later memory from an unrelated query" {
+  var memories = Memories.new(2)
+  memories.pick("q", "find", on_day: 9000)
+  memories.pick("z", "zoom", on_day: 0)
+  memories.pick("fi", "find", on_day: 0)
+  expect memories.items() == ["find", "zoom"]
+}
+
 test "if every memory supports a pick, the new one takes over the weakest" {
   var memories = Memories.new(1)
   memories.pick("fil", "find", on_day: 0, times: 8)

@@ -14,6 +14,8 @@ test share {
 test "case, outer spaces and the encoding of accents don't matter" {
   expect share(" Git ", "git") == full_share
   expect share("CAFÉ", "cafe\u{301}") == full_share
+  expect share("\u{a0}straße\u{3000}", "STRASSE") == full_share
+  expect share("ΟΣ", "οσα") == share("fi", "fil")
 }
 
 test "inner spaces, punctuation and the end of a long query all matter" {
