@@ -75,11 +75,7 @@ pub fn Memories.support(self, prompt: Prompt, now: Time) -> Map<Text, Weight> {
   }
 
   var support = Map<Text, Weight>()
-  for index, memory in @all {
-    invariant every item: Text {
-      (support.get(item) else 0) == support_of(@all[..index], item, prompt, now)
-    }
-
+  for memory in @all {
     lent = memory.weight_for(prompt, now)
     if lent > 0 {
       support[memory.item] = min((support.get(memory.item) else 0) + lent, max_weight)

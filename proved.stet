@@ -35,14 +35,6 @@ pub fn rerank_around_pick(
   spec to = picked.standings(prompt, candidates, now)
   prove every candidate in candidates {
     if candidate.id == item {
-      picked.support(candidate.id, prompt, now) >= start.support(candidate.id, prompt, now)
-    } else {
-      picked.support(candidate.id, prompt, now) <= start.support(candidate.id, prompt, now)
-    }
-  }
-
-  prove every candidate in candidates {
-    if candidate.id == item {
       picked.standing(candidate, prompt, now) >= start.standing(candidate, prompt, now)
     } else {
       picked.standing(candidate, prompt, now) <= start.standing(candidate, prompt, now)

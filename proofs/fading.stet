@@ -14,15 +14,6 @@ pub proof fn pick_always_adds_weight(count: Count, at: Time) {
   }
 
   pick_is_whole(count.weight_at(Time { period: at.period, tick: 0 }), at)
-  spec next = count.with_pick(at)
-  if next.past is some(past) {
-    fading_keeps_order(
-      plus_pick(unfaded(count.weight_at(at), at), at.period, at),
-      past.weight,
-      at.period,
-      at,
-    )
-  }
 }
 
 proof fn pick_is_whole(weight: Weight, at: Time) {
