@@ -34,7 +34,7 @@ Pass any of these, as in `Picks.new(Settings { limit: 200 })`. Scores are whole 
 | Setting | Default | What it is |
 |-|-|-|
 | `limit` | 1000 | The most memories to keep. Each counts the picks of one item, for one query and context. |
-| `half_life` | 14 days | How long a pick takes to lose half its weight. |
+| `half_life` | 14 days | How long a pick takes to lose half its weight, rounded down to whole milliseconds. |
 | `pick_points` | 20 | What one fresh pick adds to a score. |
 | `lead_margin` | 10 | A challenger has to beat the leader by more than this. |
 
@@ -44,7 +44,7 @@ Pass any of these, as in `Picks.new(Settings { limit: 200 })`. Scores are whole 
 - **Related queries.** If one query is a prefix of the other, a pick counts for (shorter length + 1) / (longer length + 1), halved. So a pick at "file" is worth 0.3 of one at "fi", and 0.1 at the empty query. Case doesn't matter.
 - **Context.** A pick from another context counts for a quarter.
 - **The leader.** What came first for a query and context stays first until it's beaten by more than `lead_margin`. Leaders are kept apart from the memories, for the `limit` queries and contexts that were shown most recently.
-- **When it's full.** A new memory replaces the one that now weighs least, sparing those that support the item being picked.
+- **When it's full.** A new memory replaces the one that now weighs least. If that one counted for the same item at this query, the new one takes over its picks.
 
 Each call scans all the memories. In bench/main.stet, with 1,000 memories, a pick takes about 0.01 ms, and reranking takes 0.06 ms for 100 candidates or 1.4 ms for 10,000.
 
@@ -52,9 +52,10 @@ Each call scans all the memories. In bench/main.stet, with 1,000 memories, a pic
 - Reranking returns exactly the candidates supplied.
 - Your settings are kept as you gave them, and are the ones that the rules below use.
 - If you rerank, pick an item, and rerank the same candidates with the same query, context and `now`, the item is no lower, even if a memory was discarded. That's for any `now`, and any date on the pick.
+- While there's room, the item is also no lower than it would have been without the pick, whether or not you reranked first. Once the memory is full, it can be (see NOTES.md).
 - At its own time, query and context, a pick adds at least one whole pick to its item, up to 500 million, and nothing to any other. Picking a candidate n × n times at one moment puts it first, if its score plus n × `pick_points` beats what each of the others had by more than the margin. That's for n up to 20,000.
 - A memory that isn't dated in the future loses half its weight in one half-life, to within rounding.
-- A pick changes at most one memory. While there's room, it leaves alone those of other items, queries and contexts. One that it discards weighs no more, by the pick's date, than any that doesn't support the picked item.
+- A pick changes at most one memory. While there's room, it leaves alone those of other items, queries and contexts. One that it discards weighs no more, by the pick's date, than any that stays, and is the oldest of those with the same picks. That leaves out the picked item's memories that are dated in a later half-life.
 - A memory counts in full for its own query and context, at most half for any other, and not at all where neither query is a prefix of the other.
 - After an item is forgotten, no memory or lead names it, and only your score for it counts. Every other item keeps its credit and its leads.
 - If you show at most `limit` lists, pick from any of them and then forget an item, the memories are just as if it had never been picked. The leaders may not be (see NOTES.md).
@@ -68,7 +69,8 @@ The laws that span several calls are in proved.stet. The proofs take "the same q
 ## What's only tested
 - Which queries count as the same, and the exact shares for a prefix or another context.
 - Fading within a half-life, and what a memory weighs when some of its picks are in the future.
-- Which memory is discarded when several weigh the same, or all support the pick.
+- Which memory is discarded when different picks weigh the same, or when some are the picked item's and are dated later.
+- That a pick into a full memory adds no more than itself and the picks that it takes over.
 - The default settings, and saving and loading.
 
 tests/model.tests compares generated sessions with a plain model, with generated settings and a clock that moves forward. Clocks that go back are tested against the rules there, and against upper and lower bounds in fading.tests.
