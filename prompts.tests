@@ -56,3 +56,32 @@ test "sharing is the same both ways, and a longer query gets less" (query: Text,
   expect share(query, longer) == share(longer, query)
   expect share(query, longer) == full_share or share(query, longer) <= full_share / 2
 }
+
+// What's typed, and what it counts as. Case and accents can each make it longer.
+table Piece  | typed: Str | counted: Str {
+  letter     | "X"        | "x"
+  cyrillic   | "Я"        | "я"
+  emoji      | "😀"       | "😀"
+  accented   | "É"        | "e\u{301}"
+  sharp_s    | "ß"        | "ss"
+  syllable   | "한"       | "\u{1112}\u{1161}\u{11ab}"
+  space      | " "        | " "
+  wide_space | "\u{3000}" | "\u{3000}"
+}
+
+type RunLength = Int where 0 <= it <= 600
+
+test "whatever is typed, just its first 500 characters are kept, with no whitespace at the ends" (
+  runs: [(Piece, RunLength); 5],
+) {
+  typed = runs.map(((piece, length)) => piece.typed.repeat(length)).join("")
+  var kept = List<Char>()
+  for (piece, length) in runs {
+    for char in piece.counted.repeat(length).chars {
+      if kept.size < 500 and not (kept.is_empty() and char.is_space()) { kept.push(char) }
+    }
+  }
+
+  while kept.last() is some(char) and char.is_space() { _ = kept.pop() }
+  expect Prompt.of(typed, "").query.char_list() == kept
+}

@@ -25,9 +25,16 @@ type Wait = Int where 0 <= it <= 1800
 data Place { query: Query, context: Context }
 type Step = pick(Place, Item) | rerank(Place, List<(Item, Score)>) | forget(Item) | wait(Wait)
 
+// What counts of a query, and where it was typed. Queries here are of small ASCII letters.
+data Prompt { query: Text, context: Context }
+
+fn counted(typed: Str, context: Context) -> Prompt {
+  Prompt { query: typed[..min(typed.size, 500)], context }
+}
+
 // The model keeps the time of every pick, in milliseconds. The latest is first. Picks are numbered,
 // and `began` is the one that made the habit.
-data Habit { place: Place, item: Item, times: List<Int>, began: Int }
+data Habit { prompt: Prompt, item: Item, times: List<Int>, began: Int }
 
 type Model {
   limit: Int,
@@ -37,13 +44,13 @@ type Model {
   now: Int,
   pick_count: Int = 0,
   habits: List<Habit> = [],
-  leaders: List<(Place, Item)> = [],
+  leaders: List<(Prompt, Item)> = [],
 }
 
-fn thousandths(a: Place, b: Place) -> Int {
-  short = min(a.query.text.size, b.query.text.size)
-  long = max(a.query.text.size, b.query.text.size)
-  if a.query.text[..short] != b.query.text[..short] { return 0 }
+fn thousandths(a: Prompt, b: Prompt) -> Int {
+  short = min(a.query.size, b.query.size)
+  long = max(a.query.size, b.query.size)
+  if a.query[..short] != b.query[..short] { return 0 }
   share = if short == long { 1000 } else { 500 * (short + 1) / (long + 1) }
   share / (if a.context == b.context { 1 } else { 4 })
 }
@@ -73,16 +80,16 @@ fn Model.end_period(self, habit: Habit) -> Int {
   @period(later.now)
 }
 
-fn Model.pick(edit self, place: Place, item: Item) {
+fn Model.pick(edit self, prompt: Prompt, item: Item) {
   @pick_count += 1
   same = @habits.find_where(habit => {
-    habit.place == place and habit.item == item and @periods_since(habit.times[0]) <= 16
+    habit.prompt == prompt and habit.item == item and @periods_since(habit.times[0]) <= 16
   })
 
   if same is some(at) {
     @habits[at].times.insert(0, @now)
   } else if @habits.size < @limit {
-    @habits.push(Habit { place, item, times: [@now], began: @pick_count })
+    @habits.push(Habit { prompt, item, times: [@now], began: @pick_count })
   } else {
     weakest = List
       .filled_by(@habits.size, at => at)
@@ -92,34 +99,34 @@ fn Model.pick(edit self, place: Place, item: Item) {
       })[0]
 
     var times: List<Int> = [@now]
-    if @habits[weakest].item == item and thousandths(@habits[weakest].place, place) > 0 {
+    if @habits[weakest].item == item and thousandths(@habits[weakest].prompt, prompt) > 0 {
       times.extend(@habits[weakest].times)
     }
 
-    @habits[weakest] = Habit { place, item, times, began: @pick_count }
+    @habits[weakest] = Habit { prompt, item, times, began: @pick_count }
   }
 }
 
 // This is in 1024ths of a point.
-fn Model.total(self, place: Place, entry: (Item, Score)) -> Int {
+fn Model.total(self, prompt: Prompt, entry: (Item, Score)) -> Int {
   own = @habits.filter(habit => habit.item == entry.0)
-  weight = own.sum(habit => @weight(habit) * thousandths(habit.place, place) / 1000)
+  weight = own.sum(habit => @weight(habit) * thousandths(habit.prompt, prompt) / 1000)
   1024 * entry.1 + @pick_points * weight.isqrt()
 }
 
-fn Model.rerank(edit self, place: Place, entries: [(Item, Score)]) -> List<(Item, Score)> {
-  var ranked = entries.sorted_by(entry => -@total(place, entry))
+fn Model.rerank(edit self, prompt: Prompt, entries: [(Item, Score)]) -> List<(Item, Score)> {
+  var ranked = entries.sorted_by(entry => -@total(prompt, entry))
   if ranked.is_empty() { return ranked }
 
-  if ranked.find_where(entry => @leaders.has((place, entry.0))) is some(at)
-      and @total(place, ranked[0]) - @total(place, ranked[at]) <= @lead_margin * 1024 {
+  if ranked.find_where(entry => @leaders.has((prompt, entry.0))) is some(at)
+      and @total(prompt, ranked[0]) - @total(prompt, ranked[at]) <= @lead_margin * 1024 {
     leader = ranked.remove(at)
     ranked.insert(0, leader)
   }
 
-  others = @leaders.filter(leader => leader.0 != place)
+  others = @leaders.filter(leader => leader.0 != prompt)
   @leaders = copy others.last_items(@limit - 1)
-  @leaders.push((place, ranked[0].0))
+  @leaders.push((prompt, ranked[0].0))
   ranked
 }
 
@@ -127,37 +134,50 @@ fn candidates(entries: [(Item, Score)]) -> List<Candidate> {
   entries.map(((item, score)) => Candidate { id: item.name, score })
 }
 
-test "it ranks just as the model does" (
-  limit: SmallLimit,
-  half_life: HalfLifeMs,
-  pick_points: SmallPoints,
-  lead_margin: SmallPoints,
-  start: StartMs,
-  steps: List<Step>,
-) {
-  settings = Settings { limit, half_life: Duration.from_ms(half_life), pick_points, lead_margin }
-  var picks = Picks.new(settings)
-  var model = Model { limit, half_life, pick_points, lead_margin, now: start }
+// Takes each step in the package and in the model. Every query begins with the stem.
+fn compare(edit picks: Picks, edit model: Model, steps: [Step], stem: Str) {
   for step in steps {
     now = Moment.from_ms(model.now)
     match step {
       :pick(place, item) => {
-        picks.pick(place.query.text, item.name, place.context.name, now)
-        model.pick(place, item)
+        typed = stem + place.query.text
+        picks.pick(typed, item.name, place.context.name, now)
+        model.pick(counted(typed, place.context), item)
       }
       :rerank(place, entries) => {
-        expect picks.rerank(place.query.text, candidates(entries), place.context.name, now)
-          == candidates(model.rerank(place, entries))
+        typed = stem + place.query.text
+        expect picks.rerank(typed, candidates(entries), place.context.name, now)
+          == candidates(model.rerank(counted(typed, place.context), entries))
       }
       :forget(item) => {
         picks.forget(item.name)
         model.habits.retain(habit => habit.item != item)
         model.leaders.retain(leader => leader.1 != item)
       }
-      :wait(hundredths) => model.now += half_life * hundredths / 100
+      :wait(hundredths) => model.now += model.half_life * hundredths / 100
     }
 
     expect picks.memory_count() == model.habits.size
+  }
+}
+
+// After such a stem, the 500th character can fall anywhere in a query, or before it.
+type StemLength = Int where 497 <= it <= 501
+
+test "it ranks just as the model does" (
+  limit: SmallLimit,
+  half_life: HalfLifeMs,
+  pick_points: SmallPoints,
+  lead_margin: SmallPoints,
+  start: StartMs,
+  stem_length: StemLength,
+  steps: List<Step>,
+) {
+  settings = Settings { limit, half_life: Duration.from_ms(half_life), pick_points, lead_margin }
+  for stem in ["", "x".repeat(stem_length)] {
+    var picks = Picks.new(settings)
+    var model = Model { limit, half_life, pick_points, lead_margin, now: start }
+    compare(edit picks, edit model, steps, stem)
   }
 }
 
