@@ -6,8 +6,13 @@ pub const full_share = 1000
 
 pub type Share = Int where 0 <= it <= full_share
 
+// Only this many characters of a query count, so that a huge paste isn't kept or saved.
+const max_query_length = 500
+
+pub type Query = Text where it.char_count() <= max_query_length
+
 // What was typed, and where.
-pub data Prompt { query: Text, context: Text }
+pub data Prompt { query: Query, context: Text }
 
 // The query is stored decomposed, so that a character which is still being composed, such as a
 // Korean syllable or a letter that will get an accent, is a prefix of the finished one.
