@@ -6,7 +6,6 @@
 - **How exactly must a wrong clock be undone?** A pick that's dated ahead looks just like a later one, and a memory has a fixed size. So if a memory has picks in two or more half-lives that are still to come, it weighs the most that it ever has, and only fades again once just one of them is left. So two picks that are dated months ahead can bring back a habit that faded years ago, until the date of the first. The alternative is a longer history in each memory, which would take more stray picks to upset, and change the saved format.
 - **Is a pick that's dated before the memories late, or were they ahead?** They're taken to be ahead, and are weighed as of the pick. So when the memory is full, a pick that's reported several half-lives late, as in an import from another device, can discard today's habit and keep an old one-off. The alternative lets memories from a wrong clock hold their places until their date.
 - **Should a new habit be able to push out a stronger one?** It can't. If every other memory weighs more than one pick, two new habits that are picked in turn discard each other until an old one has faded to a single pick. That takes a small limit or a very long half-life. The alternative is to keep some places for new memories, at the cost of stronger ones.
-- **Should the limit cover bytes too?** It counts memories and leaders, and each keeps its whole query. So a huge paste is kept and saved, even if nothing was picked, until `limit` other lists have been shown. The alternative is to keep only the start of a query.
 
 ## Rules that always hold
 1. I get back exactly the candidates that I supplied.
@@ -15,6 +14,9 @@
 4. There are never more memories than the limit.
 5. The top result doesn't change until another has clearly overtaken it, and then it does.
 6. What I keep picking rises, as long as its memory isn't the weakest when a place is needed, and what I stop picking fades.
+7. However much I type or paste, no memory or leader keeps more than 500 characters of it.
+
+They all hold for long queries too, and after an earlier save is loaded.
 
 ## Other rules
 - A lead doesn't fade. A leader whose picks have faded stays first for as long as it's within the margin of the best candidate.

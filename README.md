@@ -26,7 +26,9 @@ demo/main.stet follows a palette as a habit forms and is replaced.
 | `forget(item)` | Deletes everything that's remembered about an item. |
 | `memory_count()`, `limit()` | How many memories there are, and can be. |
 
-To keep the picks between runs, `import bytes`, save `bytes.encode(picks)`, and load it with `bytes.try_decode<Picks>(saved)`. The bytes include the settings and the queries that were typed. Those from the package's first version still load, but that version can't read newer ones. The package reads no clock and no files.
+To keep the picks between runs, `import bytes`, save `bytes.encode(picks)`, and load it with `bytes.try_decode<Picks>(saved)`. The bytes include the settings and the queries that were typed. The package reads no clock and no files.
+
+Saves from earlier versions still load, though the first version can't read newer ones. Their queries are cut to 500 characters as they load. Every memory stays, with its picks, and if several leaders then have the same query and context, the one that was shown last stays.
 
 ## Settings
 Pass any of these, as in `Picks.new(Settings { limit: 200 })`. Scores are whole numbers, and higher is better. The defaults suit scores from 0 to about 100, so scale the last two to match yours.
@@ -45,6 +47,7 @@ Pass any of these, as in `Picks.new(Settings { limit: 200 })`. Scores are whole 
 - **Context.** A pick from another context counts for a quarter.
 - **The leader.** What came first for a query and context stays first until it's beaten by more than `lead_margin`. Leaders are kept apart from the memories, for the `limit` queries and contexts that were shown most recently.
 - **When it's full.** A new memory replaces the one that now weighs least. If that one counted for the same item at this query, the new one takes over its picks.
+- **Long queries.** Only the first 500 characters of a query count, and nothing after them is kept or saved. They're counted once case and outer whitespace are set aside, with an accent as a character of its own, and whitespace that the cut leaves at the end is dropped. Queries that are then equal are the same query. Ids and contexts are kept whole.
 
 Each call scans all the memories. In bench/main.stet, with 1,000 memories, a pick takes about 0.01 ms, and reranking takes 0.06 ms for 100 candidates or 1.4 ms for 10,000.
 

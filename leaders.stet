@@ -9,7 +9,28 @@ pub data Leader { prompt: Prompt, item: Text }
 pub type Leaders { pub readonly limit: Limit, pub readonly all: List<Leader> }
   claim @all.size <= @limit
 
-pub Leaders is Bytes
+// An earlier save's queries are cut as they're read, which can leave several leaders at one prompt.
+pub data SavedLeaders { limit: Limit, all: List<Leader> } where all.size <= limit
+
+pub SavedLeaders is Bytes
+
+pub Leaders is StandIn {
+  fn stand_in(self) -> SavedLeaders { SavedLeaders { limit: @limit, all: @all } }
+
+  fn from_stand_in(take saved: SavedLeaders) -> Leaders? {
+    Leaders { limit: saved.limit, all: last_at_each_prompt(saved.all) }
+  }
+}
+
+fn last_at_each_prompt(all: [Leader]) -> List<Leader> {
+  var seen = Set<Prompt>(), kept = List<Leader>()
+  for leader in reverse all {
+    if seen.add(leader.prompt) { kept.push(leader) }
+  }
+
+  kept.reverse()
+  kept
+}
 
 pub fn Leaders.new(limit: Limit) -> Leaders { Leaders { limit, all: [] } }
 

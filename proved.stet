@@ -156,27 +156,28 @@ pub fn rerank_after_habit(
   }
 
   pick_repeatedly(edit picks, query, favorite.id, context, root * root, now)
+  spec picked = picks
+  shown = picks.rerank(query, candidates, context, now)
+
   proof ordering.picks_earn_points(
     favorite.score,
-    picks.support(favorite.id, prompt, now),
+    picked.support(favorite.id, prompt, now),
     root,
     start.pick_points,
   )
-  prove picks.standing(favorite, prompt, now) >= 1024 * earned
+  prove picked.standing(favorite, prompt, now) >= 1024 * earned
   prove every rival in candidates {
     rival.id == favorite.id
-      or picks.standing(rival, prompt, now) <= start.standing(rival, prompt, now)
+      or picked.standing(rival, prompt, now) <= start.standing(rival, prompt, now)
   } by {
     ordering.support_raises_total(
       rival.score,
-      picks.support(rival.id, prompt, now),
+      picked.support(rival.id, prompt, now),
       start.support(rival.id, prompt, now),
       start.pick_points,
     )
   }
 
-  spec picked = picks
-  shown = picks.rerank(query, candidates, context, now)
   prove candidates.has(shown[0])
   prove is_within(picked, prompt, now, shown[0], candidates, start.lead_margin)
   shown
