@@ -23,8 +23,31 @@ pub Leaders is StandIn {
 }
 
 fn last_at_each_prompt(all: [Leader]) -> List<Leader> {
+  claim every index, leader in all {
+    if all[index + 1..].all(later => later.prompt != leader.prompt) { result.has(leader) }
+  }
+
+  claim every later in 0..result.size {
+    every earlier in 0..later { result[earlier].prompt != result[later].prompt }
+  }
+
   var seen = Set<Prompt>(), kept = List<Leader>()
-  for leader in reverse all {
+  for done, leader in reverse all {
+    invariant every prompt: Prompt {
+      if seen.has(prompt) {
+        any index in done..all.size { all[index].prompt == prompt }
+      }
+    }
+
+    invariant every other in kept { seen.has(other.prompt) }
+    invariant every later in 0..kept.size {
+      every earlier in 0..later { kept[earlier].prompt != kept[later].prompt }
+    }
+
+    invariant every index in done..all.size {
+      if all[index + 1..].all(later => later.prompt != all[index].prompt) { kept.has(all[index]) }
+    }
+
     if seen.add(leader.prompt) { kept.push(leader) }
   }
 

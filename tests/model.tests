@@ -1,5 +1,5 @@
 // Runs generated sessions on the package, and on a slow model that shares no code with it.
-import bytes
+import bytes { Bytes }
 import remembered_picks { Candidate, Picks, Settings }
 
 // There are few of each, so that steps often overlap.
@@ -179,6 +179,68 @@ test "it ranks just as the model does" (
     var model = Model { limit, half_life, pick_points, lead_margin, now: start }
     compare(edit picks, edit model, steps, stem)
   }
+}
+
+// This is the layout of the saves that kept whole queries, for picks that are all from one
+// half-life.
+data OldSave is Bytes {
+  half_life: Duration,
+  pick_points: Int,
+  lead_margin: Int,
+  memories: OldMemories,
+  leaders: OldLeaders,
+}
+
+data OldMemories { limit: Int, all: List<OldMemory> }
+data OldMemory { item: Text, prompt: OldPrompt, picks: OldCount }
+data OldCount { weight: Int, period: Int, past: Int? = none }
+data OldLeaders { limit: Int, all: List<OldLeader> }
+data OldLeader { prompt: OldPrompt, item: Text }
+data OldPrompt { query: Text, context: Text }
+
+fn Place.whole(self, stem: Str) -> OldPrompt {
+  OldPrompt { query: stem + @query.text, context: @context.name }
+}
+
+type PickCount = Int where 1 <= it <= 9
+
+test "after an earlier save is loaded, it ranks just as the model does" (
+  limit: SmallLimit,
+  lead_margin: SmallPoints,
+  stem_length: StemLength,
+  picked: List<(Place, Item, PickCount)>,
+  shown: List<(Place, Item)>,
+  steps: List<Step>,
+) {
+  stem = "x".repeat(stem_length)
+  var model = Model { limit, half_life: 1000, pick_points: 20, lead_margin, now: 0 }
+  var memories = OldMemories { limit, all: [] }, leaders = OldLeaders { limit, all: [] }
+
+  // Every memory stays, with its picks.
+  for (place, item, count) in picked.first_items(limit) {
+    picks = OldCount { weight: count << 20, period: 0 }
+    memories.all.push(OldMemory { item: item.name, prompt: place.whole(stem), picks })
+    prompt = counted(stem + place.query.text, place.context)
+    model.pick_count += 1
+    model.habits.push(Habit { prompt, item, times: List.filled(count, 0), began: model.pick_count })
+  }
+
+  // Of the leaders that now have the same prompt, the last one stays.
+  for (place, item) in shown.first_items(limit) {
+    leaders.all.retain(leader => leader.prompt != place.whole(stem))
+    leaders.all.push(OldLeader { prompt: place.whole(stem), item: item.name })
+    _ = model.rerank(counted(stem + place.query.text, place.context), [(item, 0)])
+  }
+
+  saved = bytes.encode(OldSave { half_life: 1s, pick_points: 20, lead_margin, memories, leaders })
+  var picks = bytes.try_decode<Picks>(saved) else panic("it should load")
+  saved_again = bytes.try_decode<OldSave>(bytes.encode(picks)) else panic("the layout is the same")
+  expect saved_again.leaders.all == model.leaders.map(((prompt, item)) => OldLeader {
+    prompt: OldPrompt { query: prompt.query, context: prompt.context.name },
+    item: item.name,
+  })
+
+  compare(edit picks, edit model, steps, stem)
 }
 
 // The gaps between picks are of every size, from none at all to hundreds of half-lives.
