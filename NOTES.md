@@ -1,11 +1,7 @@
 # Notes
 
 ## Open questions
-- **Is forgetting meant to rewrite the past?** Forgetting an item deletes everything that's stored about it. It can't bring back a memory that was discarded to make room for that item, hand the lead back to a leader that it overtook, or take the lead from one that followed it. That would take a record of all history, which the limit rules out.
-- **Does "never lowers" cover the passing of time?** It's taken to compare two rankings of the same candidates for the same moment, whenever the pick is dated: the list that it was picked from, and the next one. An item can still sink later, as its picks fade. When the memory is full, a list that was never asked for doesn't count: a pick can discard a challenger's memory, and so keep a leader above the item that would otherwise have lost its lead. The alternative is to end the lead whenever a rival's memory is discarded, which would change the top result when nothing had overtaken it.
-- **How exactly must a wrong clock be undone?** A pick that's dated ahead looks just like a later one, and a memory has a fixed size. So if a memory has picks in two or more half-lives that are still to come, it weighs the most that it ever has, and only fades again once just one of them is left. So two picks that are dated months ahead can bring back a habit that faded years ago, until the date of the first. The alternative is a longer history in each memory, which would take more stray picks to upset, and change the saved format.
-- **Is a pick that's dated before the memories late, or were they ahead?** They're taken to be ahead, and are weighed as of the pick. So when the memory is full, a pick that's reported several half-lives late, as in an import from another device, can discard today's habit and keep an old one-off. The alternative lets memories from a wrong clock hold their places until their date.
-- **Should a new habit be able to push out a stronger one?** It can't. If every other memory weighs more than one pick, two new habits that are picked in turn discard each other until an old one has faded to a single pick. That takes a small limit or a very long half-life. The alternative is to keep some places for new memories, at the cost of stronger ones.
+None.
 
 ## Rules that always hold
 1. I get back exactly the candidates that I supplied.
@@ -16,7 +12,7 @@
 6. What I keep picking rises, as long as its memory isn't the weakest when a place is needed, and what I stop picking fades.
 7. However much I type or paste, no memory or leader keeps more than 500 characters of it.
 
-They all hold for long queries too, and after an earlier save is loaded.
+They all hold for long queries too, and after an earlier save is loaded. "Limits" in README.md says where they stop.
 
 ## Other rules
 - A lead doesn't fade. A leader whose picks have faded stays first for as long as it's within the margin of the best candidate.

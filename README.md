@@ -1,5 +1,5 @@
 # Remembered Picks
-A Stet package that reranks a picker's candidates from what its user chose after typing similar queries. Someone who types "fi" in a command palette and keeps choosing the third result will see it rise to the top, and sink again if they stop.
+A Stet package that reranks a picker's candidates from what its user chose after typing similar queries. Someone who types "fi" in a command palette and keeps choosing the third result will see it rise to the top, and sink again if they stop, though a leader stays first while it's within the margin (`lead_margin`) of the best candidate.
 
 Add it to your program with `stet add DIR local/remembered_picks`, where DIR is this folder.
 
@@ -51,17 +51,24 @@ Pass any of these, as in `Picks.new(Settings { limit: 200 })`. Scores are whole 
 
 Each call scans all the memories. In bench/main.stet, with 1,000 memories, a pick takes about 0.01 ms, and reranking takes 0.06 ms for 100 candidates or 1.4 ms for 10,000.
 
+## Limits
+- **Forgetting.** It doesn't bring back a memory that was discarded to make room for the item. Nor does it hand the lead back to a leader that the item overtook, or take it from one that followed.
+- **"A pick never lowers its item."** That compares the list that was picked from with the next one, for the same moment. When the memory is full, a list that was never shown doesn't count: a pick can discard a challenger's memory, and the leader that it would have beaten then stays above the item.
+- **A clock that's ahead.** A memory with picks in two or more future half-lives may hold the most weight that it ever had, until just one of them is still to come. So two picks that are dated months ahead can bring back a habit that had faded.
+- **Late picks.** When one has to be discarded, memories are weighed as of the pick's date, even if it's reported late. So a pick that's several half-lives late can discard today's habit and keep an old one-off.
+- **New habits.** No place is kept for them. If the memory is full and all the others weigh more than one pick, two new habits that are picked in turn discard each other until an old one has faded.
+
 ## What's proved
 - Reranking returns exactly the candidates supplied.
 - Your settings are kept as you gave them, and are the ones that the rules below use.
 - If you rerank, pick an item, and rerank the same candidates with the same query, context and `now`, the item is no lower, even if a memory was discarded. That's for any `now`, and any date on the pick.
-- While there's room, the item is also no lower than it would have been without the pick, whether or not you reranked first. Once the memory is full, it can be (see NOTES.md).
+- While there's room, the item is also no lower than it would have been without the pick, whether or not you reranked first. Once the memory is full, it can be (see "Limits").
 - At its own time, query and context, a pick adds at least one whole pick to its item, up to 500 million, and nothing to any other. Picking a candidate n × n times at one moment puts it first, if its score plus n × `pick_points` beats what each of the others had by more than the margin. That's for n up to 20,000.
 - A memory that isn't dated in the future loses half its weight in one half-life, to within rounding.
 - A pick changes at most one memory. While there's room, it leaves alone those of other items, queries and contexts. One that it discards weighs no more, by the pick's date, than any that stays, and is the oldest of those with the same picks. That leaves out the picked item's memories that are dated in a later half-life.
 - A memory counts in full for its own query and context, at most half for any other, and not at all where neither query is a prefix of the other.
 - After an item is forgotten, no memory or lead names it, and only your score for it counts. Every other item keeps its credit and its leads.
-- If you show at most `limit` lists, pick from any of them and then forget an item, the memories are just as if it had never been picked. The leaders may not be (see NOTES.md).
+- If you show at most `limit` lists, pick from any of them and then forget an item, the memories are just as if it had never been picked. The leaders may not be (see "Limits").
 - There are never more memories than the limit, or more leaders.
 - From one reranking to the next of the same query and context, the leader stays first if it's still a candidate and nothing beats it by more than the margin. Otherwise the best candidate comes first.
 - A pick changes no leader, and nor does an empty list. Reranking keeps the leaders of other queries and contexts, except that if those fill the limit, the one that was shown longest ago is dropped.

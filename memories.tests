@@ -151,7 +151,7 @@ test "a habit isn't discarded for having a pick that's dated ahead" {
   expect memories.weight("a", "habit", on_day: 0) == 8 * one_pick
 }
 
-// These three are open questions in NOTES.md.
+// These three are under "Limits" in README.md.
 test "two picks that are dated ahead bring back a habit that had faded" {
   var memories = Memories.new(9)
   memories.pick("fi", "find", on_day: 0, times: 64)

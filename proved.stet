@@ -65,7 +65,7 @@ pub fn rerank_around_pick(
   (before, after)
 }
 
-// Returns the list as it would be shown without a pick and with it, while there's room. NOTES.md
+// Returns the list as it would be shown without a pick and with it, while there's room. README.md
 // says how it can differ once the memory is full.
 pub fn rerank_without_and_with_pick(
   picks: Picks,

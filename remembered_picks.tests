@@ -178,7 +178,7 @@ test "picks that are dated ahead don't lower their item today" {
   }
 }
 
-// This is where a pick and a steady leader conflict. See the second question in NOTES.md.
+// This is where a pick and a steady leader conflict. See "Limits" in README.md.
 test "a pick that discards a challenger's memory keeps the old leader above its item" {
   var picks = Picks.new(Settings { limit: 1, pick_points: 4 })
   expect picks.first_of("q", [("leader", 50)]) == "leader"
@@ -252,7 +252,7 @@ test "a forgotten item loses its lead, and other leaders keep theirs" {
   expect picks.first_of("z", [("a", 51), ("c", 50)]) == "c"
 }
 
-// These two are where forgetting differs from never picking. See the first question in NOTES.md.
+// These two are where forgetting differs from never picking. See "Limits" in README.md.
 test "forgetting doesn't hand the lead back to the leader that was overtaken" {
   var picks = Picks.new()
   expect picks.first_of("q", [("a", 50), ("b", 45)]) == "a"
