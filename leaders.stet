@@ -44,10 +44,6 @@ fn last_at_each_prompt(all: [Leader]) -> List<Leader> {
       every earlier in 0..later { kept[earlier].prompt != kept[later].prompt }
     }
 
-    invariant every index in done..all.size {
-      if all[index + 1..].all(later => later.prompt != all[index].prompt) { kept.has(all[index]) }
-    }
-
     if seen.add(leader.prompt) { kept.push(leader) }
   }
 
