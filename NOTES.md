@@ -19,6 +19,7 @@ They all hold for long queries too, and after an earlier save is loaded. "Limits
 - A leader that's missing from a list loses the lead to that list's first candidate. An empty list changes nothing.
 - Candidates that tie keep the caller's order. Those that share an id all come back, and each gets that id's credit.
 - Queries are compared without regard to case, outer whitespace or how an accent is encoded. An accent counts as a character of its own, in Unicode's order, so "viê" isn't a prefix of "việt". Case follows Unicode's default rules, which don't pair Turkish I with ı. Ids and contexts are compared exactly.
+- Shares are rounded down to thousandths, so a query of 500 characters and the empty query share nothing.
 - A pick joins an existing memory only if it's from the same half-life as that memory's latest pick or one of the next 16, counting half-lives from 1970. Otherwise it starts another, so that a late report or a wrong clock doesn't spoil a habit.
 - A memory that's dated in the future fades with its distance from now, after a grace of up to one half-life. A pick from the future takes nothing from what it weighs today.
 - Of memories that weigh the same, as all do by a clock that's years ahead, the one that fades to nothing in the earliest half-life is discarded, then the one whose latest pick is from the earliest half-life, and then the one that was made first. Time is measured in 1024ths of a half-life, so picks that are closer than that can weigh the same.

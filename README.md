@@ -28,7 +28,7 @@ demo/main.stet follows a palette as a habit forms and is replaced.
 
 To keep the picks between runs, `import bytes`, save `bytes.encode(picks)`, and load it with `bytes.try_decode<Picks>(saved)`. The bytes include the settings and the queries that were typed. The package reads no clock and no files.
 
-Saves from earlier versions still load, though the first version can't read newer ones. Their queries are cut to 500 characters as they load. Every memory stays, with its picks, and if several leaders then have the same query and context, the one that was shown last stays.
+Saves from earlier versions still load, though the first version can't read newer ones. Their queries are cut to 500 characters as they load. Every memory stays, with its picks, and if several leaders then have the same query and context, the one that was shown last stays. If your program ran `stet accept` with a version that kept whole queries, `stet check` will ask you to confirm this. Give one `stet accept` the three `:same` words and the two `=` words that it prints, and not `:lost`.
 
 ## Settings
 Pass any of these, as in `Picks.new(Settings { limit: 200 })`. Scores are whole numbers, and higher is better. The defaults suit scores from 0 to about 100, so scale the last two to match yours.
@@ -70,6 +70,7 @@ Each call scans all the memories. In bench/main.stet, with 1,000 memories, a pic
 - After an item is forgotten, no memory or lead names it, and only your score for it counts. Every other item keeps its credit and its leads.
 - If you show at most `limit` lists, pick from any of them and then forget an item, the memories are just as if it had never been picked. The leaders may not be (see "Limits").
 - There are never more memories than the limit, or more leaders.
+- No memory or leader keeps more than 500 characters of a query, whether it was typed or loaded. A query that's typed isn't cut unless it's over that.
 - From one reranking to the next of the same query and context, the leader stays first if it's still a candidate and nothing beats it by more than the margin. Otherwise the best candidate comes first.
 - A pick changes no leader, and nor does an empty list. Reranking keeps the leaders of other queries and contexts, except that if those fill the limit, the one that was shown longest ago is dropped.
 - Nothing overflows or is indexed out of range.
@@ -77,12 +78,12 @@ Each call scans all the memories. In bench/main.stet, with 1,000 memories, a pic
 The laws that span several calls are in proved.stet. The proofs take "the same query" from the code, and assume that Stet's libraries do what they claim.
 
 ## What's only tested
-- Which queries count as the same, and the exact shares for a prefix or another context.
+- Which queries count as the same, which characters of a long one are kept, and the exact shares for a prefix or another context.
 - Fading within a half-life, and what a memory weighs when some of its picks are in the future.
 - Which memory is discarded when different picks weigh the same, or when some are the picked item's and are dated later.
 - That a pick into a full memory adds no more than itself and the picks that it takes over.
-- The default settings, and saving and loading.
+- The default settings, and saving and loading. Of loading, one step is proved: it leaves one leader for each query and context, the one that was shown last.
 
-tests/model.tests compares generated sessions with a plain model, with generated settings and a clock that moves forward. Clocks that go back are tested against the rules there, and against upper and lower bounds in fading.tests.
+tests/model.tests compares generated sessions with a plain model, with generated settings and a clock that moves forward. It does so for short and long queries, and after loading a generated earlier save. Clocks that go back are tested against the rules there, and against upper and lower bounds in fading.tests.
 
 The ranges of the settings, and the limits and ranges in bytes that are loaded, are checked at run time.

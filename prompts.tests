@@ -18,12 +18,13 @@ test "case, outer spaces and the encoding of accents don't matter" {
   expect share("ΟΣ", "οσα") == share("fi", "fil")
 }
 
-test "inner spaces, punctuation and the end of a long query all matter" {
+test "inner spaces, punctuation and the 500th character all matter" {
   expect share("git log", each("gitlog", "git-log", "git  log")) == 0
   long = "x".repeat(499)
   expect share(long + "a", long + "b") == 0
   expect share("x".repeat(99), long) == 100
   expect share("", long) == 1
+  expect share("", long + "x") == 0
 }
 
 test "contexts are compared exactly" {
