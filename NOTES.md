@@ -8,9 +8,12 @@ None.
 2. Picking an item never moves it down the list for that query and context, even when the memory is full.
 3. Once I forget an item, it's ranked like one that I never picked, and nothing else is forgotten.
 4. There are never more memories than the limit.
-5. The top result doesn't change until another has clearly overtaken it, and then it does.
+5. The top result doesn't change until another has clearly overtaken it, and then it does. Forgetting, erasing and undoing can change it too.
 6. What I keep picking rises, as long as its memory isn't the weakest when a place is needed, and what I stop picking fades.
 7. However much I type or paste, no memory or leader keeps more than 500 characters of it.
+8. If I rerank, pick and undo, I get back the list that I picked from, for the same query, context, candidates and moment. That's so whatever was shown between the pick and the undo, even when the memory is full.
+9. Erasing removes exactly the memories that the same selection lists.
+10. Nothing that I erase or forget stays in the save, or comes back by undo.
 
 They all hold for long queries too, and after an earlier save is loaded. "Limits" in README.md says where they stop.
 
@@ -25,3 +28,6 @@ They all hold for long queries too, and after an earlier save is loaded. "Limits
 - Of memories that weigh the same, as all do by a clock that's years ahead, the one that fades to nothing in the earliest half-life is discarded, then the one whose latest pick is from the earliest half-life, and then the one that was made first. Time is measured in 1024ths of a half-life, so picks that are closer than that can weigh the same.
 - Picks that a new memory takes over count in full at its query and context, each from when it was made. A memory that would be taken over, but is dated in a later half-life than the pick, is spared unless they all are.
 - A memory, and an item's total support, stop growing at about a billion fresh picks.
+- Memories that have the same item, query and context are listed and counted one by one, and a selection matches all of them or none.
+- A selection's "related" goes by the text alone, so the empty query is related to one of 500 characters, though they share nothing.
+- For undo, a lead is broken when another item comes first there, and also when it's dropped to make room. An empty list doesn't break it.
