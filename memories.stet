@@ -4,10 +4,14 @@ part proofs/memories
 import bytes { Bytes }
 import ./fading { Count, Time, Weight, max_weight, one_pick }
 import ./prompts { Prompt, full_share }
+import ./selections { Matcher }
 
 pub type Limit = Int where it >= 1
 
 pub data Memory { item: Text, prompt: Prompt, picks: Count }
+
+// A memory as it's listed. The weight is in thousandths of a pick, rounded down.
+pub data Entry { item: Text, query: Text, context: Text, weight: Size }
 
 // The newest is last, which settles ties between picks that are too close in time to weigh apart.
 pub type Memories { pub readonly limit: Limit, pub readonly all: List<Memory> }
@@ -67,6 +71,18 @@ pub fn Memories.record(edit self, item: Str, prompt: Prompt, at: Time) {
 }
 
 pub fn Memories.forget(edit self, item: Str) { @all.retain(memory => memory.item != item) }
+
+pub fn Memories.list(self, matcher: Matcher, now: Time) -> List<Entry> {
+  matching = @all.filter(memory => matcher.matches(memory.item, memory.prompt))
+  var entries = matching.map(memory => memory.entry(now))
+  entries.sort_by(entry => (-entry.weight, entry.item[..], entry.query[..], entry.context[..]))
+  entries
+}
+
+fn Memory.entry(self, now: Time) -> Entry {
+  weight = @picks.weight_at(now) * 1000 / one_pick
+  Entry { item: @item, query: @prompt.query, context: @prompt.context, weight }
+}
 
 // Returns the weight of picks behind each item at this prompt. One that's left out has none.
 pub fn Memories.support(self, prompt: Prompt, now: Time) -> Map<Text, Weight> {

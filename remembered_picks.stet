@@ -12,6 +12,7 @@ import ./leaders { Leaders }
 import ./memories { Memories }
 import ./ordering
 import ./prompts { Prompt }
+import ./selections { Matcher }
 
 pub type Points = ordering.Points
 pub type HalfLife = fading.HalfLife
@@ -19,6 +20,18 @@ pub type Limit = memories.Limit
 
 // An item's id and the caller's score for it, as in `Candidate { id: "Open", score: 90 }`.
 pub type Candidate = ordering.Candidate
+
+// What to list or erase, as in `Selection { item: "Open", context: "", query: :exactly("op") }`.
+// All that's given has to match, and what's left out matches anything.
+pub type Selection = selections.Selection
+
+// One of `:exactly(query)`, `:starting_with(query)` and `:related_to(query)`, where either starts
+// with the other. The query is treated like one that's typed.
+pub type QueryMatch = selections.QueryMatch
+
+// A memory as it's listed: its `item`, its `query` as it's kept, its `context`, and its `weight` in
+// thousandths of a pick.
+pub type Entry = memories.Entry
 
 // Points are in the units of the caller's scores. The defaults suit scores from 0 to about 100.
 pub data Settings {
@@ -120,6 +133,11 @@ pub fn Picks.rerank(
   )
   @leaders.set(prompt, ranked[0].id)
   ranked
+}
+
+// Returns the memories that match, heaviest first, and then by item, query and context.
+pub fn Picks.list(self, selection: Selection, now: Moment) -> List<Entry> {
+  @memories.list(Matcher.of(selection), Time.of(now, @half_life))
 }
 
 // Deletes all that's remembered about an item, for every query and context, and any lead it holds.

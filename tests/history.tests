@@ -1,0 +1,100 @@
+// Listing and erasing what's remembered.
+import remembered_picks { Entry, Picks, QueryMatch, Selection }
+import ./helpers { day, listed }
+
+fn history() -> Picks {
+  var picks = Picks.new()
+  for _ in 0..3 { picks.pick(" FI", "b", "", day(0)) }
+  for _ in 0..2 { picks.pick("file", "b", "ed", day(0)) }
+  picks.pick("go", "b", "", day(0))
+  picks.pick("fi", "a", "", day(0))
+  picks.pick("", "b", "", day(0))
+  picks
+}
+
+test "the heaviest is listed first, and those that have faded to nothing are listed too" {
+  expect listed(history()) == "b/fi/ 3000, b/file/ed 2000, a/fi/ 1000, b// 1000, b/go/ 1000"
+  expect listed(history(), on_day: 14)
+    == "b/fi/ 1500, b/file/ed 1000, a/fi/ 500, b// 500, b/go/ 500"
+  expect listed(history(), on_day: 280) == "a/fi/ 0, b// 0, b/fi/ 0, b/file/ed 0, b/go/ 0"
+}
+
+test "all that a selection gives has to match" {
+  picks = history()
+  expect listed(picks, Selection { query: :exactly("Fi") }) == "b/fi/ 3000, a/fi/ 1000"
+  expect listed(picks, Selection { query: :starting_with("fi") })
+    == "b/fi/ 3000, b/file/ed 2000, a/fi/ 1000"
+  expect listed(picks, Selection { item: "b", query: :related_to("fi") })
+    == "b/fi/ 3000, b/file/ed 2000, b// 1000"
+  expect listed(picks, Selection { item: "B" }) == ""
+  expect listed(picks, Selection { context: each("ED", "e", " ed") }) == ""
+}
+
+test "the empty query, context and item are values like any other" {
+  expect listed(history(), Selection { query: :exactly("") }) == "b// 1000"
+  expect listed(history(), Selection { context: "" })
+    == "b/fi/ 3000, a/fi/ 1000, b// 1000, b/go/ 1000"
+  expect listed(history(), Selection { item: "" }) == ""
+}
+
+test "equal weights go by item, query and context, in code point order" {
+  texts = ["", "1", "10", "9", "z", "я", "\u{fffd}", "😀"]
+  entries = texts.flat_map(item => texts.flat_map(query => {
+    texts.map(context => Entry { item, query, context, weight: 1000 })
+  }))
+
+  var picks = Picks.new()
+  for entry in reverse entries { picks.pick(entry.query, entry.item, entry.context, day(0)) }
+  expect picks.list(Selection {}, day(0)) == entries
+}
+
+test "memories of one item, query and context are listed one by one, even from the future" {
+  var picks = Picks.new()
+  for on_day in [42, 0, -56] { picks.pick("fi", "b", "", day(on_day)) }
+  expect listed(picks) == "b/fi/ 1000, b/fi/ 273, b/fi/ 62"
+}
+
+test "a selection's query is cut like a typed one, and related ones needn't share any credit" {
+  long = "x".repeat(500)
+  var picks = Picks.new()
+  picks.pick(long + "1", "b", "", day(0))
+  query: QueryMatch = each(:exactly(long + "2"), :starting_with(long + "2"), :related_to(" "))
+  expect listed(picks, Selection { query }) == "b/{long}/ 1000"
+}
+
+// A listed query is folded a second time when it's given back, and that mustn't change it.
+fn expect_to_select_itself(typed: Str, item: Str, context: Str) {
+  var picks = Picks.new()
+  picks.pick(typed, item, context, day(0))
+  entry = picks.list(Selection {}, day(0))[0]
+  kept = entry.query
+  for query in [QueryMatch.exactly(kept), :starting_with(kept), :related_to(kept)] {
+    selection = Selection { item: entry.item, context: entry.context, query }
+    expect picks.list(selection, day(0)) == [entry]
+  }
+}
+
+type StemLength = Int where 495 <= it <= 500
+
+test "what's listed selects its own memory" (
+  typed: Text,
+  item: Text,
+  context: Text,
+  stem: StemLength,
+) {
+  expect_to_select_itself(typed, item, context)
+  for tail in [typed[..], "ẞİ ᾷ\u{323}", " \u{301}ệ\u{2000}한"] {
+    expect_to_select_itself("x".repeat(stem) + tail, item, context)
+  }
+}
+
+test "what's listed selects its own memory, for every character" {
+  for first in 0..0x110000 by 128 {
+    var typed = ""
+    for code in first..first + 128 {
+      if Char.of(u32(code)) is some(char) { typed.push_char(char) }
+    }
+
+    expect_to_select_itself(typed, "b", "")
+  }
+}
