@@ -2,6 +2,7 @@
 import bytes { Bytes }
 import ./memories { Limit }
 import ./prompts { Prompt }
+import ./selections { Matcher }
 
 pub data Leader { prompt: Prompt, item: Text }
 
@@ -66,7 +67,9 @@ pub fn Leaders.set(edit self, prompt: Prompt, item: Str) {
   @all.push(Leader { prompt, item })
 }
 
-pub fn Leaders.forget(edit self, item: Str) { @all.retain(leader => leader.item != item) }
+pub fn Leaders.erase(edit self, matcher: Matcher) {
+  @all.retain(leader => not matcher.matches(leader.item, leader.prompt))
+}
 
 // Whether `shown` is now the most recent, and the other prompts keep their leaders and their order.
 // If they filled the list, the one that was shown longest ago has gone.

@@ -70,7 +70,9 @@ pub fn Memories.record(edit self, item: Str, prompt: Prompt, at: Time) {
   @all.push(Memory { item, prompt, picks })
 }
 
-pub fn Memories.forget(edit self, item: Str) { @all.retain(memory => memory.item != item) }
+pub fn Memories.erase(edit self, matcher: Matcher) {
+  @all.retain(memory => not matcher.matches(memory.item, memory.prompt))
+}
 
 pub fn Memories.list(self, matcher: Matcher, now: Time) -> List<Entry> {
   matching = @all.filter(memory => matcher.matches(memory.item, memory.prompt))

@@ -140,13 +140,21 @@ pub fn Picks.list(self, selection: Selection, now: Moment) -> List<Entry> {
   @memories.list(Matcher.of(selection), Time.of(now, @half_life))
 }
 
+// Deletes the memories and the leaders that match, and returns how many memories went.
+pub fn Picks.erase(edit self, selection: Selection) -> Size {
+  matcher = Matcher.of(selection)
+  count = @memory_count()
+  @memories.erase(matcher)
+  @leaders.erase(matcher)
+  count - @memory_count()
+}
+
 // Deletes all that's remembered about an item, for every query and context, and any lead it holds.
 pub fn Picks.forget(edit self, item: Str) {
   claim identical(@memories.all, (old @memories.all).filter(memory => memory.item != item))
   claim identical(@leaders.all, (old @leaders.all).filter(leader => leader.item != item))
 
-  @memories.forget(item)
-  @leaders.forget(item)
+  _ = @erase(Selection { item })
 }
 
 fn Picks.totals(

@@ -1,6 +1,7 @@
 // Listing and erasing what's remembered.
-import remembered_picks { Entry, Picks, QueryMatch, Selection }
-import ./helpers { day, listed }
+import bytes
+import remembered_picks { Entry, Picks, QueryMatch, Selection, Settings }
+import ./helpers { day, is_saved, lead, listed, shown }
 
 fn history() -> Picks {
   var picks = Picks.new()
@@ -97,4 +98,57 @@ test "what's listed selects its own memory, for every character" {
 
     expect_to_select_itself(typed, "b", "")
   }
+}
+
+test "erasing at related queries stops a suggestion here, and leaves it elsewhere" {
+  var picks = history()
+  pairs = [("c", 60), ("b", 55)]
+  expect shown(edit picks, "fi", pairs) == "b c"
+  expect picks.erase(Selection { item: "b", query: :exactly("fi") }) == 1
+  expect shown(edit picks, "fi", pairs) == "b c"
+  expect picks.erase(Selection { item: "b", query: :related_to("fi") }) == 2
+  expect shown(edit picks, "fi", pairs) == "c b"
+  expect shown(edit picks, "go", pairs) == "b c"
+  expect picks.erase(Selection {}) == 2
+  expect bytes.encode(picks) == bytes.encode(Picks.new())
+}
+
+test "a secret that was only typed is erased, and its shorter prefixes stay" {
+  var picks = Picks.new(), without = Picks.new()
+  for query in ["se", "sec", "secret"] { lead(edit picks, query, "a") }
+  lead(edit without, "se", "a")
+  expect listed(picks) == "" and is_saved(picks, "secret")
+  expect picks.erase(Selection { query: :starting_with("sec") }) == 0
+  expect bytes.encode(picks) == bytes.encode(without)
+  expect shown(edit picks, "secret", [("a", 50), ("b", 55)]) == "b a"
+  expect shown(edit picks, "se", [("a", 50), ("b", 55)]) == "a b"
+}
+
+test "a leader is erased only if its item, query and context all match" {
+  var picks = Picks.new()
+  lead(edit picks, "fil", "b", "ed")
+  lead(edit picks, "go", "a", "ed")
+  lead(edit picks, "fi", "a")
+  others = copy picks
+  lead(edit picks, "fi", "a", "ed")
+  expect picks.erase(Selection { item: "a", context: "ed", query: :starting_with("f") }) == 0
+  expect picks == others
+}
+
+test "picks that a memory took over are its own" {
+  var picks = Picks.new(Settings { limit: 1 })
+  for query in ["file", "file", "fi"] { picks.pick(query, "b", "", day(0)) }
+  expect picks.erase(Selection { query: :exactly("file") }) == 0
+  expect listed(picks) == "b/fi/ 3000" and not is_saved(picks, "file")
+  expect picks.erase(Selection { query: :exactly("fi") }) == 1
+  expect listed(picks) == ""
+}
+
+test "erasing everything keeps the settings" {
+  settings = Settings { limit: 7, half_life: 1h, pick_points: 30, lead_margin: 2 }
+  var picks = Picks.new(settings)
+  picks.pick("fi", "b", "", day(0))
+  lead(edit picks, "go", "a")
+  expect picks.erase(Selection {}) == 1
+  expect bytes.encode(picks) == bytes.encode(Picks.new(settings))
 }
