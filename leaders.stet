@@ -58,13 +58,19 @@ pub fn Leaders.get(self, prompt: Prompt) -> Text? {
   @all.first_where(leader => leader.prompt == prompt)?.item
 }
 
-pub fn Leaders.set(edit self, prompt: Prompt, item: Str) {
+// Returns the prompt whose leader was dropped to make room, if one was.
+pub fn Leaders.set(edit self, prompt: Prompt, item: Str) -> Prompt? {
   claim @get(prompt) == item
   claim @keeps_others_of(old self, prompt)
 
   @all.retain(leader => leader.prompt != prompt)
-  if @all.size == @limit { _ = @all.remove(0) }
+  dropped: Prompt? = if @all.size == @limit { @all.remove(0).prompt } else { none }
   @all.push(Leader { prompt, item })
+  dropped
+}
+
+pub fn Leaders.remove_at(edit self, prompts: Set<Prompt>) {
+  @all.retain(leader => not prompts.has(leader.prompt))
 }
 
 pub fn Leaders.erase(edit self, matcher: Matcher) {

@@ -19,9 +19,12 @@ pub type Memories { pub readonly limit: Limit, pub readonly all: List<Memory> }
 
 pub Memories is Bytes
 
+// What a pick did. If it joined or replaced a memory, this has that one's index and what was there.
+pub type Change = added | joined(Size, Count) | replaced(Size, Memory)
+
 pub fn Memories.new(limit: Limit) -> Memories { Memories { limit, all: [] } }
 
-pub fn Memories.record(edit self, item: Str, prompt: Prompt, at: Time) {
+pub fn Memories.record(edit self, item: Str, prompt: Prompt, at: Time) -> Change {
   // Whichever memory is discarded, the item loses no support at this prompt, and no other gains
   // any.
   claim every now: Time, id: Text {
@@ -47,16 +50,18 @@ pub fn Memories.record(edit self, item: Str, prompt: Prompt, at: Time) {
 
   if @all.find_where(memory => memory.can_take_pick(item, prompt, at)) is some(index) {
     proof fading.pick_always_adds_weight(@all[index].picks, at)
-    @all[index].picks = @all[index].picks.with_pick(at)
-    return
+    earlier = @all[index].picks
+    @all[index].picks = earlier.with_pick(at)
+    return :joined(index, earlier)
   }
 
   if @all.size < @limit {
     @all.push(Memory { item, prompt, picks: Count.of_one_pick(at) })
-    return
+    return :added
   }
 
-  lost = @all.remove(most_expendable(@all, item, prompt, at))
+  weakest = most_expendable(@all, item, prompt, at)
+  lost = @all.remove(weakest)
 
   // Dropping a memory that supports this item could cost it more than the pick adds. So the new
   // memory takes over the old one's picks.
@@ -68,6 +73,28 @@ pub fn Memories.record(edit self, item: Str, prompt: Prompt, at: Time) {
   }
 
   @all.push(Memory { item, prompt, picks })
+  :replaced(weakest, lost)
+}
+
+// Takes back the latest change.
+pub fn Memories.revert(edit self, change: Change) {
+  require @can_revert(change)
+
+  match change {
+    :added => _ = @all.pop()
+    :joined(index, picks) => @all[index].picks = picks
+    :replaced(index, memory) => {
+      _ = @all.pop()
+      @all.insert(index, memory)
+    }
+  }
+}
+
+pub fn Memories.can_revert(self, change: Change) -> Bool {
+  match change {
+    :added => not @all.is_empty()
+    :joined(index, _) | :replaced(index, _) => index < @all.size
+  }
 }
 
 pub fn Memories.erase(edit self, matcher: Matcher) {

@@ -8,6 +8,7 @@ must only panic explicitly
 
 import bytes { Bytes }
 import ./fading { Time }
+import ./last_pick { LastPick }
 import ./leaders { Leaders }
 import ./memories { Memories }
 import ./ordering
@@ -53,7 +54,10 @@ pub type Picks {
   internal readonly lead_margin: Points,
   memories: Memories,
   leaders: Leaders,
+  // This is none when there's nothing to undo.
+  last_pick: LastPick? = none,
 }
+  claim @last_pick is not some(last) or @memories.can_revert(last.change)
   claim every pub method {
     @settings() == (old self).settings() and @leaders.limit == old @leaders.limit
   }
@@ -90,7 +94,7 @@ pub fn Picks.pick(edit self, query: Str, item: Str, context: Str, at: Moment) {
     memory.item == item and memory.prompt == Prompt.of(query, context)
   }
 
-  claim identical(self, Picks { ..old self, memories: @memories })
+  claim identical(self, Picks { ..old self, memories: @memories, last_pick: @last_pick })
   claim memories.keeps_others(
     old @memories.all,
     @memories.all,
@@ -100,7 +104,9 @@ pub fn Picks.pick(edit self, query: Str, item: Str, context: Str, at: Moment) {
     Time.of(at, @half_life),
   )
 
-  @memories.record(item, Prompt.of(query, context), Time.of(at, @half_life))
+  prompt = Prompt.of(query, context)
+  change = @memories.record(item, prompt, Time.of(at, @half_life))
+  @last_pick = LastPick.new(item, prompt, change, @leaders)
 }
 
 // Returns the same candidates with the same scores, best first. The one that comes first is
@@ -113,7 +119,7 @@ pub fn Picks.rerank(
   now: Moment,
 ) -> List<Candidate> {
   claim is_permutation(result, candidates)
-  claim identical(self, Picks { ..old self, leaders: @leaders })
+  claim identical(self, Picks { ..old self, leaders: @leaders, last_pick: @last_pick })
   claim if candidates.is_empty() {
     identical(self, old self)
   } else {
@@ -125,13 +131,14 @@ pub fn Picks.rerank(
   if candidates.is_empty() { return [] }
 
   prompt = Prompt.of(query, context)
-  ranked = ordering.ranked(
-    candidates,
-    @totals(prompt, candidates, now),
-    @leaders.get(prompt),
-    @lead_margin,
-  )
-  @leaders.set(prompt, ranked[0].id)
+  leader = @leaders.get(prompt)
+  ranked = ordering.ranked(candidates, @totals(prompt, candidates, now), leader, @lead_margin)
+  dropped = @leaders.set(prompt, ranked[0].id)
+  if edit @last_pick is some(last) {
+    if dropped is some(other) { last.note_dropped_leader(other) }
+    if leader != ranked[0].id { last.note_new_leader(prompt, ranked[0].id) }
+  }
+
   ranked
 }
 
@@ -140,21 +147,33 @@ pub fn Picks.list(self, selection: Selection, now: Moment) -> List<Entry> {
   @memories.list(Matcher.of(selection), Time.of(now, @half_life))
 }
 
-// Deletes the memories and the leaders that match, and returns how many memories went.
+// Deletes the memories and the leaders that match, and returns how many memories went. Even if
+// none match, the last pick can no longer be undone.
 pub fn Picks.erase(edit self, selection: Selection) -> Size {
   matcher = Matcher.of(selection)
   count = @memory_count()
+  @last_pick = none
   @memories.erase(matcher)
   @leaders.erase(matcher)
   count - @memory_count()
 }
 
 // Deletes all that's remembered about an item, for every query and context, and any lead it holds.
+// The last pick can no longer be undone.
 pub fn Picks.forget(edit self, item: Str) {
   claim identical(@memories.all, (old @memories.all).filter(memory => memory.item != item))
   claim identical(@leaders.all, (old @leaders.all).filter(leader => leader.item != item))
 
   _ = @erase(Selection { item })
+}
+
+// Takes back the pick that was reported last, and the leads that its item has gained since. Returns
+// false if there's none, if it's already undone, or if `erase` or `forget` has been called since.
+pub fn Picks.undo(edit self) -> Bool {
+  last = @last_pick.take() else return false
+  @memories.revert(last.change)
+  last.restore_leaders(edit @leaders)
+  true
 }
 
 fn Picks.totals(

@@ -302,6 +302,7 @@ test "bytes that the first version saved still load" {
   picks.repeat(4, "fi", "find", context: "editor")
   picks.repeat(1, "z", "zoom")
   expect picks.first_of("q", [("a", 50)]) == "a"
+  picks.forget("nothing")  // An earlier save has nothing to undo.
   expect bytes.try_decode<Picks>(saved) == picks
 }
 
@@ -310,6 +311,12 @@ test "damaged bytes are either refused or safe to use" {
   for item in ["file", "find"] { picks.repeat(2, "fi", item) }
   expect picks.shown("fi") == "file find filter"
   picks.repeat(1, "fi", "find", on_day: 30)
+
+  // The last pick joins a memory, replaces one or adds one.
+  change = each("join", "replace", "add")
+  if change == "add" { picks.forget("file") }
+  if change != "join" { picks.repeat(1, "z", "zoom") }
+  should_undo = each(false, true)
   saved = bytes.encode(picks)
   for at in 0..saved.size {
     expect bytes.try_decode<Picks>(saved[..at]) is none
@@ -317,6 +324,7 @@ test "damaged bytes are either refused or safe to use" {
       var damaged = copy saved
       damaged[at] = u8(byte)
       var loaded = bytes.try_decode<Picks>(damaged) else continue
+      if should_undo { _ = loaded.undo() }
       loaded.repeat(1, "f", "filter")
       expect loaded.rerank("fi", commands(), "", day(0)).size == 3
       expect loaded.memory_count() <= loaded.memories.limit

@@ -191,6 +191,16 @@ data OldSave is Bytes {
   leaders: OldLeaders,
 }
 
+// This is today's layout, when there's nothing to undo.
+data NewSave is Bytes {
+  half_life: Duration,
+  pick_points: Int,
+  lead_margin: Int,
+  memories: OldMemories,
+  leaders: OldLeaders,
+  last_pick: Int?,
+}
+
 data OldMemories { limit: Int, all: List<OldMemory> }
 data OldMemory { item: Text, prompt: OldPrompt, picks: OldCount }
 data OldCount { weight: Int, period: Int, past: Int? = none }
@@ -234,7 +244,8 @@ test "after an earlier save is loaded, it ranks just as the model does" (
 
   saved = bytes.encode(OldSave { half_life: 1s, pick_points: 20, lead_margin, memories, leaders })
   var picks = bytes.try_decode<Picks>(saved) else panic("it should load")
-  saved_again = bytes.try_decode<OldSave>(bytes.encode(picks)) else panic("the layout is the same")
+  saved_again = bytes.try_decode<NewSave>(bytes.encode(picks)) else panic("just one field is new")
+  expect saved_again.last_pick is none
   expect saved_again.leaders.all == model.leaders.map(((prompt, item)) => OldLeader {
     prompt: OldPrompt { query: prompt.query, context: prompt.context.name },
     item: item.name,
@@ -311,6 +322,7 @@ test "while there's room, forgetting an item is the same as never picking it" (
   }
 
   picks.forget(forgotten.name)
+  without.forget("nothing")  // Now neither has a pick to undo.
   expect bytes.encode(picks) == bytes.encode(without)
 }
 
@@ -337,6 +349,7 @@ test "with lists shown between picks, forgetting leaves just the other picks and
   }
 
   picks.forget(forgotten.name)
+  without.forget("nothing")  // Now neither has a pick to undo.
   expect bytes.encode(picks) == bytes.encode(without)
 
   // It now only comes first where the caller scores nothing higher.

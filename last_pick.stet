@@ -1,0 +1,45 @@
+// Keeps what it takes to undo the pick that was reported last.
+import bytes { Bytes }
+import ./leaders { Leaders }
+import ./memories { Change }
+import ./prompts { Prompt }
+
+pub type LastPick {
+  pub readonly item: Text,
+  pub readonly prompt: Prompt,
+  pub readonly change: Change,
+  // The leader at its prompt, just before the pick.
+  pub readonly leader: Text?,
+  // Where the item leads now, but hasn't led without a break since before the pick.
+  pub readonly new_leads: Set<Prompt>,
+}
+
+pub LastPick is Bytes
+
+pub fn LastPick.new(
+  item: Str,
+  take prompt: Prompt,
+  take change: Change,
+  leaders: Leaders,
+) -> LastPick {
+  leader = leaders.get(prompt)
+  LastPick { item, prompt, change, leader, new_leads: Set() }
+}
+
+// Call this whenever an item comes first where it wasn't the leader.
+pub fn LastPick.note_new_leader(edit self, prompt: Prompt, item: Str) {
+  if item == @item { @new_leads.add(prompt) } else { @new_leads.swap_remove(prompt) }
+}
+
+// Call this whenever a leader is dropped, so that its query isn't kept or saved any longer.
+pub fn LastPick.note_dropped_leader(edit self, prompt: Prompt) { @new_leads.swap_remove(prompt) }
+
+pub fn LastPick.restore_leaders(self, edit leaders: Leaders) {
+  // These go first, since that can make room.
+  leaders.remove_at(@new_leads)
+  if @leader is some(leader) {
+    _ = leaders.set(@prompt, leader)
+  } else {
+    leaders.remove_at(Set.of([@prompt]))
+  }
+}
