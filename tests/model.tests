@@ -1,6 +1,6 @@
 // Runs generated sessions on the package, and on a slow model that shares no code with it.
 import bytes { Bytes }
-import remembered_picks { Candidate, Picks, Settings }
+import remembered_picks { Candidate, Entry, Picks, Selection, Settings }
 
 // There are few of each, so that steps often overlap.
 table Query | text: Str {
@@ -36,6 +36,15 @@ fn counted(typed: Str, context: Context) -> Prompt {
 // and `began` is the one that made the habit.
 data Habit { prompt: Prompt, item: Item, times: List<Int>, began: Int }
 
+// How things were just before a pick. `held` is the leads that have lasted ever since.
+data Before {
+  prompt: Prompt,
+  item: Item,
+  habits: List<Habit>,
+  leader: Item?,
+  held: List<(Prompt, Item)>,
+}
+
 type Model {
   limit: Int,
   half_life: Int,
@@ -45,6 +54,7 @@ type Model {
   pick_count: Int = 0,
   habits: List<Habit> = [],
   leaders: List<(Prompt, Item)> = [],
+  before: Before? = none,
 }
 
 fn thousandths(a: Prompt, b: Prompt) -> Int {
@@ -81,6 +91,8 @@ fn Model.end_period(self, habit: Habit) -> Int {
 }
 
 fn Model.pick(edit self, prompt: Prompt, item: Item) {
+  leader = @leaders.first_where(lead => lead.0 == prompt).map(lead => lead.1)
+  @before = Before { prompt, item, habits: @habits, leader, held: @leaders }
   @pick_count += 1
   same = @habits.find_where(habit => {
     habit.prompt == prompt and habit.item == item and @periods_since(habit.times[0]) <= 16
@@ -127,7 +139,51 @@ fn Model.rerank(edit self, prompt: Prompt, entries: [(Item, Score)]) -> List<(It
   others = @leaders.filter(leader => leader.0 != prompt)
   @leaders = copy others.last_items(@limit - 1)
   @leaders.push((prompt, ranked[0].0))
+  if edit @before is some(before) { before.held.retain(lead => @leaders.has(lead)) }
   ranked
+}
+
+fn Model.undo(edit self) -> Bool {
+  before = @before.take() else return false
+  @habits = before.habits
+  @leaders.retain(lead => lead.0 != before.prompt)
+  @leaders.retain(lead => lead.1 != before.item or before.held.has(lead))
+  if before.leader is some(leader) { _ = @rerank(before.prompt, [(leader, 0)]) }
+  true
+}
+
+type Way = exactly | starting_with | related_to
+data Choice { item: Item?, context: Context?, query: (Way, Query)? }
+
+fn Choice.has(self, item: Item, prompt: Prompt, stem: Str) -> Bool {
+  if @item is not none and @item != item { return false }
+  if @context is not none and @context != prompt.context { return false }
+  (way, query) = @query else return true
+  given = counted(stem + query.text, prompt.context).query
+  short = min(given.size, prompt.query.size)
+  given[..short] == prompt.query[..short] and match way {
+    :exactly => given.size == prompt.query.size
+    :starting_with => given.size <= prompt.query.size
+    :related_to => true
+  }
+}
+
+fn Model.list(self, choice: Choice, stem: Str) -> List<Entry> {
+  chosen = @habits.filter(habit => choice.has(habit.item, habit.prompt, stem))
+  entries = chosen.map(habit => Entry {
+    item: habit.item.name,
+    query: habit.prompt.query,
+    context: habit.prompt.context.name,
+    weight: @weight(habit) * 1000 / Int(2).pow(20),
+  })
+
+  entries.sorted_by(entry => (-entry.weight, "{entry.item} {entry.query} {entry.context}"))
+}
+
+fn Model.erase(edit self, choice: Choice, stem: Str) {
+  @habits.retain(habit => not choice.has(habit.item, habit.prompt, stem))
+  @leaders.retain(lead => not choice.has(lead.1, lead.0, stem))
+  @before = none
 }
 
 fn candidates(entries: [(Item, Score)]) -> List<Candidate> {
@@ -153,6 +209,7 @@ fn compare(edit picks: Picks, edit model: Model, steps: [Step], stem: Str) {
         picks.forget(item.name)
         model.habits.retain(habit => habit.item != item)
         model.leaders.retain(leader => leader.1 != item)
+        model.before = none
       }
       :wait(hundredths) => model.now += model.half_life * hundredths / 100
     }
@@ -212,6 +269,13 @@ fn Place.whole(self, stem: Str) -> OldPrompt {
   OldPrompt { query: stem + @query.text, context: @context.name }
 }
 
+fn Model.saved_leaders(self) -> List<OldLeader> {
+  @leaders.map(((prompt, item)) => OldLeader {
+    prompt: OldPrompt { query: prompt.query, context: prompt.context.name },
+    item: item.name,
+  })
+}
+
 type PickCount = Int where 1 <= it <= 9
 
 test "after an earlier save is loaded, it ranks just as the model does" (
@@ -246,12 +310,92 @@ test "after an earlier save is loaded, it ranks just as the model does" (
   var picks = bytes.try_decode<Picks>(saved) else panic("it should load")
   saved_again = bytes.try_decode<NewSave>(bytes.encode(picks)) else panic("just one field is new")
   expect saved_again.last_pick is none
-  expect saved_again.leaders.all == model.leaders.map(((prompt, item)) => OldLeader {
-    prompt: OldPrompt { query: prompt.query, context: prompt.context.name },
-    item: item.name,
-  })
+  expect saved_again.leaders.all == model.saved_leaders()
+  expect not picks.undo()
 
   compare(edit picks, edit model, steps, stem)
+}
+
+fn Choice.selection(self, stem: Str) -> Selection {
+  var selection = Selection {}
+  if @item is some(item) { selection.item = item.name }
+  if @context is some(context) { selection.context = context.name }
+  if @query is some((way, query)) {
+    typed = stem + query.text
+    selection.query = match way {
+      :exactly => :exactly(typed)
+      :starting_with => :starting_with(typed)
+      :related_to => :related_to(typed)
+    }
+  }
+
+  selection
+}
+
+// Leaders aren't listed, so this reads them from a save.
+fn expect_same_state(picks: Picks, model: Model) {
+  everything = Choice { item: none, context: none, query: none }
+  expect picks.list(Selection {}, Moment.from_ms(model.now)) == model.list(everything, "")
+
+  var settled = copy picks
+  settled.forget("nothing")
+  saved = bytes.try_decode<NewSave>(bytes.encode(settled)) else panic("there's nothing to undo")
+  expect saved.leaders.all == model.saved_leaders()
+}
+
+type Ending = undo | list(Choice) | erase(Choice) | step(Step)
+
+// A pick, the items that are then shown alone, and what's done after that.
+data Round {
+  pick: (Place, Item),
+  shown: [(Place, Item)?; 4],
+  should_reload: Bool,
+  endings: [Ending?; 2],
+}
+
+test "it lists, erases and undoes just as the model does" (
+  limit: SmallLimit,
+  half_life: HalfLifeMs,
+  start: StartMs,
+  stem_length: StemLength?,
+  rounds: List<Round>,
+) {
+  stem = "x".repeat(stem_length else 0)
+  var picks = Picks.new(Settings { limit, half_life: Duration.from_ms(half_life) })
+  var model = Model { limit, half_life, pick_points: 20, lead_margin: 10, now: start }
+  for round in rounds {
+    compare(edit picks, edit model, [:pick(round.pick.0, round.pick.1)], stem)
+    for shown in round.shown {
+      (place, item) = shown else continue
+      compare(edit picks, edit model, [:rerank(place, [(item, 0)])], stem)
+    }
+
+    if round.should_reload {
+      picks = bytes.try_decode<Picks>(bytes.encode(picks)) else panic("it should load")
+    }
+
+    // However the round ends, try undoing it in a copy.
+    var undone = copy picks, undone_model = copy model
+    expect undone.undo() and undone_model.undo()
+    expect_same_state(undone, undone_model)
+
+    for ending in round.endings.filter_map(ending => ending) {
+      match ending {
+        :undo => expect picks.undo() == model.undo()
+        :list(choice) => {
+          expect picks.list(choice.selection(stem), Moment.from_ms(model.now))
+            == model.list(choice, stem)
+        }
+        :erase(choice) => {
+          expect picks.erase(choice.selection(stem)) == model.list(choice, stem).size
+          model.erase(choice, stem)
+        }
+        :step(step) => compare(edit picks, edit model, [step], stem)
+      }
+
+      expect_same_state(picks, model)
+    }
+  }
 }
 
 // The gaps between picks are of every size, from none at all to hundreds of half-lives.
@@ -307,6 +451,25 @@ test "whatever the clock does, a pick never lowers its item or passes the limit"
       and new <= was
     expect after.sorted() == ["a", "b", "c", "d"]
     expect picks.memory_count() <= limit
+  }
+}
+
+test "whatever the clock does and whatever is shown, undo gives back the list that was picked from" (
+  limit: SmallLimit,
+  visits: List<(Visit, [Score; 4], Hour)>,
+  between: List<(Place, [Score; 4], Hour)>,
+) {
+  var picks = Picks.new(Settings { limit, half_life: 100h })
+  for (visit, scores, hour) in visits {
+    before = picks.ids(visit.place, scores, hour)
+    picks.visit(visit)
+    var undone = copy picks
+    for (place, other_scores, other_hour) in between {
+      _ = undone.ids(place, other_scores, other_hour)
+    }
+
+    expect undone.undo()
+    expect undone.ids(visit.place, scores, hour) == before
   }
 }
 
