@@ -35,6 +35,15 @@ pub fn LastPick.note_new_leader(edit self, prompt: Prompt, item: Str) {
 pub fn LastPick.note_dropped_leader(edit self, prompt: Prompt) { @new_leads.swap_remove(prompt) }
 
 pub fn LastPick.restore_leaders(self, edit leaders: Leaders) {
+  claim leaders.get(@prompt) == @leader and leaders.limit == old leaders.limit
+  claim every lead in leaders.all {
+    if lead.prompt == @prompt {
+      lead.item == @leader
+    } else {
+      (old leaders.all).has(lead) and not @new_leads.has(lead.prompt)
+    }
+  }
+
   // These go first, since that can make room.
   leaders.remove_at(@new_leads)
   if @leader is some(leader) {

@@ -19,6 +19,8 @@ pub Leaders is StandIn {
   fn stand_in(self) -> SavedLeaders { SavedLeaders { limit: @limit, all: @all } }
 
   fn from_stand_in(take saved: SavedLeaders) -> Leaders? {
+    claim result is some(loaded) and loaded.are_distinct()
+
     Leaders { limit: saved.limit, all: last_at_each_prompt(saved.all) }
   }
 }
@@ -62,6 +64,13 @@ pub fn Leaders.get(self, prompt: Prompt) -> Text? {
 pub fn Leaders.set(edit self, prompt: Prompt, item: Str) -> Prompt? {
   claim @get(prompt) == item
   claim @keeps_others_of(old self, prompt)
+  claim every leader in @all {
+    if leader.prompt == prompt { leader.item == item } else { (old @all).has(leader) }
+  }
+
+  claim if (old self).are_distinct() {
+    @are_distinct() and every leader in @all { leader.prompt != result }
+  }
 
   @all.retain(leader => leader.prompt != prompt)
   dropped: Prompt? = if @all.size == @limit { @all.remove(0).prompt } else { none }
@@ -87,4 +96,12 @@ pub spec fn Leaders.keeps_others_of(self, before: Leaders, shown: Prompt) -> Boo
     and every other: Prompt {
       other == shown or (is_full and other == others[0].prompt) or @get(other) == before.get(other)
     }
+}
+
+// Whether no prompt has two leaders. That's always so, but as a claim on the type it would count
+// as a change to what's saved, which every caller would have to vouch for.
+pub spec fn Leaders.are_distinct(self) -> Bool {
+  every later in 0..@all.size {
+    every earlier in 0..later { @all[earlier].prompt != @all[later].prompt }
+  }
 }

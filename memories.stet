@@ -47,6 +47,7 @@ pub fn Memories.record(edit self, item: Str, prompt: Prompt, at: Time) -> Change
 
   claim keeps_others(old @all, @all, @limit, item, prompt, at)
   claim if (old @all).size < @limit { @all == after_pick(old @all, item, prompt, at) }
+  claim @can_revert(result) and @reverted(result) == old @all
 
   if @all.find_where(memory => memory.can_take_pick(item, prompt, at)) is some(index) {
     proof fading.pick_always_adds_weight(@all[index].picks, at)
@@ -79,6 +80,7 @@ pub fn Memories.record(edit self, item: Str, prompt: Prompt, at: Time) -> Change
 // Takes back the latest change.
 pub fn Memories.revert(edit self, change: Change) {
   require @can_revert(change)
+  claim @all == (old self).reverted(change) and @limit == old @limit
 
   match change {
     :added => _ = @all.pop()
@@ -97,8 +99,24 @@ pub fn Memories.can_revert(self, change: Change) -> Bool {
   }
 }
 
-pub fn Memories.erase(edit self, matcher: Matcher) {
+pub spec fn Memories.reverted(self, change: Change) -> [Memory] {
+  if not @can_revert(change) { return @all }
+  match change {
+    :added => @all[..@all.size - 1]
+    :joined(index, picks) => @all[..index] + [Memory { ..@all[index], picks }] + @all[index + 1..]
+    :replaced(index, memory) => @all[..index] + [memory] + @all[index..@all.size - 1]
+  }
+}
+
+// Returns how many memories went.
+pub fn Memories.erase(edit self, matcher: Matcher) -> Size {
+  claim @all == (old @all).filter(memory => not matcher.matches(memory.item, memory.prompt))
+  claim result == (old @all).count(memory => matcher.matches(memory.item, memory.prompt))
+  claim result == (old @all).size - @all.size
+
+  before = @all.size
   @all.retain(memory => not matcher.matches(memory.item, memory.prompt))
+  before - @all.size
 }
 
 pub fn Memories.list(self, matcher: Matcher, now: Time) -> List<Entry> {
@@ -108,7 +126,12 @@ pub fn Memories.list(self, matcher: Matcher, now: Time) -> List<Entry> {
   entries
 }
 
-fn Memory.entry(self, now: Time) -> Entry {
+pub fn Memory.entry(self, now: Time) -> Entry {
+  claim result.item == @item and result.query == @prompt.query and result.context == @prompt.context
+
+  // It's what a ranking at the memory's own prompt would count, rounded down.
+  claim 0 <= 1000 * @weight_for(@prompt, now) - result.weight * one_pick < one_pick
+
   weight = @picks.weight_at(now) * 1000 / one_pick
   Entry { item: @item, query: @prompt.query, context: @prompt.context, weight }
 }

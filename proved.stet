@@ -3,7 +3,7 @@ import ./fading { Time, one_pick }
 import ./memories
 import ./ordering
 import ./prompts { Prompt }
-import ./remembered_picks { Candidate, Picks, Settings }
+import ./remembered_picks { Candidate, Entry, Picks, Selection, Settings }
 
 // Returns the list as it's shown before and after a pick.
 pub fn rerank_around_pick(
@@ -334,4 +334,98 @@ pub fn forget_or_never_pick(settings: Settings, visits: [Visit], forgotten: Str)
 
   picks.forget(forgotten)
   (picks, without)
+}
+
+// Returns what a selection lists before it's erased, the number erased, and what it lists after.
+pub fn list_around_erase(
+  edit picks: Picks,
+  selection: Selection,
+  now: Moment,
+) -> (List<Entry>, Size, List<Entry>) {
+  claim result.1 == result.0.size and result.2.is_empty()
+  claim picks.memory_count() == (old picks).memory_count() - result.0.size
+
+  before = picks.list(selection, now)
+  count = picks.erase(selection)
+  (before, count, picks.list(selection, now))
+}
+
+// A list that's shown, with nothing picked from it.
+pub data Showing { query: Text, context: Text, candidates: List<Candidate>, at: Moment }
+
+// Picks an item, shows any lists, and then undoes the pick.
+pub fn pick_and_undo(
+  edit picks: Picks,
+  query: Str,
+  item: Str,
+  context: Str,
+  at: Moment,
+  between: [Showing],
+) -> Bool {
+  spec prompt = Prompt.of(query, context)
+  claim result and picks.remembered() == (old picks).remembered()
+  claim picks.settings() == (old picks).settings()
+  claim picks.leader(prompt) == (old picks).leader(prompt)
+
+  // The item is left with no lead that it didn't have.
+  spec had = (old picks).leads()
+  claim if had.are_distinct() {
+    every lead in picks.leads().all { lead.item != item or had.all.has(lead) }
+  }
+
+  picks.pick(query, item, context, at)
+  spec picked = picks
+  for showing in between {
+    invariant picks.differs_only_in_leads(picked)
+    invariant if had.are_distinct() {
+      picks.leads().are_distinct() and every lead in picks.leads().all {
+        lead.item != item or picks.is_new_lead(lead.prompt) or had.all.has(lead)
+      }
+    }
+
+    _ = picks.rerank(showing.query, showing.candidates, showing.context, showing.at)
+  }
+
+  picks.undo()
+}
+
+// Returns the list that an item was picked from, and the same list after the pick is undone.
+pub fn rerank_around_undo(
+  edit picks: Picks,
+  query: Str,
+  item: Str,
+  context: Str,
+  candidates: [Candidate],
+  at: Moment,
+  between: [Showing],
+  now: Moment,
+) -> (List<Candidate>, List<Candidate>) {
+  claim result.0 == result.1
+
+  spec prompt = Prompt.of(query, context)
+  spec start = picks
+  before = picks.rerank(query, candidates, context, now)
+  _ = pick_and_undo(edit picks, query, item, context, at, between)
+  spec undone = picks
+  after = picks.rerank(query, candidates, context, now)
+
+  spec totals = start.standings(prompt, candidates, now)
+  prove every candidate in candidates {
+    undone.standing(candidate, prompt, now) == start.standing(candidate, prompt, now)
+  }
+
+  prove undone.standings(prompt, candidates, now) == totals
+  prove if not candidates.is_empty() { before == after } by {
+    ordering.ranking_is_steady(
+      candidates,
+      totals,
+      start.leader(prompt),
+      undone.leader(prompt),
+      start.lead_margin,
+      before,
+      after,
+    )
+  }
+
+  (before, after)
 }

@@ -61,6 +61,9 @@ pub type Picks {
   claim every pub method {
     @settings() == (old self).settings() and @leaders.limit == old @leaders.limit
   }
+  claim every pub method {
+    if (old @leaders).are_distinct() { @leaders.are_distinct() }
+  }
 
 // Save it with `bytes.encode`, and load it with `bytes.try_decode`. Its settings are saved with it.
 pub Picks is Bytes
@@ -128,6 +131,15 @@ pub fn Picks.rerank(
       and @leaders.keeps_others_of(old @leaders, Prompt.of(query, context))
   }
 
+  // A lead that undo would leave to the picked item is one that it would have left already.
+  claim every lead in @leaders.all {
+    if (old @leaders).are_distinct()
+        and lead.item == @last_pick?.item
+        and not @is_new_lead(lead.prompt) {
+      (old @leaders.all).has(lead) and not (old self).is_new_lead(lead.prompt)
+    }
+  }
+
   if candidates.is_empty() { return [] }
 
   prompt = Prompt.of(query, context)
@@ -144,18 +156,30 @@ pub fn Picks.rerank(
 
 // Returns the memories that match, heaviest first, and then by item, query and context.
 pub fn Picks.list(self, selection: Selection, now: Moment) -> List<Entry> {
+  spec wanted = Matcher.of(selection)
+  claim is_permutation(
+    result,
+    @selected(wanted).map(memory => memory.entry(Time.of(now, @half_life))),
+  )
+  claim every later in 1..result.size { result[later - 1].weight >= result[later].weight }
+
   @memories.list(Matcher.of(selection), Time.of(now, @half_life))
 }
 
 // Deletes the memories and the leaders that match, and returns how many memories went. Even if
 // none match, the last pick can no longer be undone.
 pub fn Picks.erase(edit self, selection: Selection) -> Size {
+  spec wanted = Matcher.of(selection)
+  claim result == (old self).selected(wanted).size and @last_pick is none
+  claim @memories.all
+    == (old @memories.all).filter(memory => not wanted.matches(memory.item, memory.prompt))
+  claim @leaders.all
+    == (old @leaders.all).filter(leader => not wanted.matches(leader.item, leader.prompt))
+
   matcher = Matcher.of(selection)
-  count = @memory_count()
   @last_pick = none
-  @memories.erase(matcher)
   @leaders.erase(matcher)
-  count - @memory_count()
+  @memories.erase(matcher)
 }
 
 // Deletes all that's remembered about an item, for every query and context, and any lead it holds.
@@ -163,6 +187,7 @@ pub fn Picks.erase(edit self, selection: Selection) -> Size {
 pub fn Picks.forget(edit self, item: Str) {
   claim identical(@memories.all, (old @memories.all).filter(memory => memory.item != item))
   claim identical(@leaders.all, (old @leaders.all).filter(leader => leader.item != item))
+  claim @last_pick is none
 
   _ = @erase(Selection { item })
 }
@@ -170,6 +195,9 @@ pub fn Picks.forget(edit self, item: Str) {
 // Takes back the pick that was reported last, and the leads that its item has gained since. Returns
 // false if there's none, if it's already undone, or if `erase` or `forget` has been called since.
 pub fn Picks.undo(edit self) -> Bool {
+  claim result == (old @last_pick is not none) and @last_pick is none
+  claim result or identical(self, old self)
+
   last = @last_pick.take() else return false
   @memories.revert(last.change)
   last.restore_leaders(edit @leaders)
@@ -207,6 +235,10 @@ internal spec fn Picks.support(self, item: Str, prompt: Prompt, now: Moment) -> 
 
 internal spec fn Picks.remembered(self) -> [memories.Memory] { @memories.all }
 
+internal spec fn Picks.selected(self, matcher: Matcher) -> [memories.Memory] {
+  @memories.all.filter(memory => matcher.matches(memory.item, memory.prompt))
+}
+
 internal spec fn Picks.standing(
   self,
   candidate: Candidate,
@@ -227,6 +259,12 @@ internal spec fn Picks.standings(
 
 internal spec fn Picks.leader(self, prompt: Prompt) -> Text? { @leaders.get(prompt) }
 
+internal spec fn Picks.leads(self) -> Leaders { @leaders }
+
+internal spec fn Picks.is_new_lead(self, prompt: Prompt) -> Bool {
+  @last_pick is some(last) and last.new_leads.has(prompt)
+}
+
 internal spec fn Picks.ranks(
   self,
   prompt: Prompt,
@@ -241,4 +279,15 @@ internal spec fn Picks.ranks(
     @lead_margin,
     shown,
   )
+}
+
+internal spec fn Picks.differs_only_in_leads(self, other: Picks) -> Bool {
+  @settings() == other.settings()
+    and @memories.all == other.memories.all
+    and @last_pick is some(last)
+    and other.last_pick is some(same)
+    and last.item == same.item
+    and last.prompt == same.prompt
+    and last.change == same.change
+    and last.leader == same.leader
 }

@@ -11,6 +11,10 @@ pub type QueryMatch = exactly(Text) | starting_with(Text) | related_to(Text)
 pub type Matcher { item: Text?, context: Text?, query: QueryMatch? }
 
 pub fn Matcher.of(selection: Selection) -> Matcher {
+  claim every item: Text, prompt: Prompt {
+    result.matches(item, prompt) == selection.covers(item, prompt)
+  }
+
   Matcher {
     item: selection.item,
     context: selection.context,
@@ -37,5 +41,20 @@ fn QueryMatch.matches(self, kept: Str) -> Bool {
     :exactly(query) => kept == query
     :starting_with(query) => kept.starts_with(query)
     :related_to(query) => kept.starts_with(query) or query.starts_with(kept)
+  }
+}
+
+// What a selection means, in terms of the query that the caller gave.
+spec fn Selection.covers(self, item: Str, prompt: Prompt) -> Bool {
+  if @item is some(wanted) and wanted != item { return false }
+  if @context is some(context) and context != prompt.context { return false }
+  query = @query else return true
+  match query {
+    :exactly(typed) => prompt.query == Prompt.of(typed, "").query
+    :starting_with(typed) => prompt.query.starts_with(Prompt.of(typed, "").query)
+    :related_to(typed) => {
+      given = Prompt.of(typed, "").query
+      prompt.query.starts_with(given) or given.starts_with(prompt.query)
+    }
   }
 }

@@ -125,3 +125,19 @@ pub proof fn picks_earn_points(score: Int, support: Weight, root: Size, pick_poi
   claim if support == root * root * fading.one_pick { total(score, support, pick_points) == earned }
   claim if support >= root * root * fading.one_pick { total(score, support, pick_points) >= earned }
 }
+
+// A list that's shown again with the same totals, and with its first as the leader, is the same.
+pub proof fn ranking_is_steady(
+  candidates: [Candidate],
+  totals: [Total],
+  leader: Text?,
+  next_leader: Text?,
+  margin: Int,
+  before: [Candidate],
+  after: [Candidate],
+) {
+  require margin >= 0, is_ranking(candidates, totals, leader, margin, before)
+  require before.size > 0, next_leader == before[0].id
+  require is_ranking(candidates, totals, next_leader, margin, after)
+  claim before == after
+}
