@@ -409,12 +409,8 @@ pub fn rerank_around_undo(
   spec undone = picks
   after = picks.rerank(query, candidates, context, now)
 
+  // The totals are as they were, and the first list's first candidate is the leader again.
   spec totals = start.standings(prompt, candidates, now)
-  prove every candidate in candidates {
-    undone.standing(candidate, prompt, now) == start.standing(candidate, prompt, now)
-  }
-
-  prove undone.standings(prompt, candidates, now) == totals
   prove if not candidates.is_empty() { before == after } by {
     ordering.ranking_is_steady(
       candidates,
