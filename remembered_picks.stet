@@ -131,7 +131,7 @@ pub fn Picks.rerank(
       and @leaders.keeps_others_of(old @leaders, Prompt.of(query, context))
   }
 
-  // A lead that undo would leave to the picked item is one that it would have left already.
+  // Each lead that the last picked item gains here is noted, for undo to take away.
   claim every lead in @leaders.all {
     if (old @leaders).are_distinct()
         and lead.item == @last_pick?.item

@@ -238,8 +238,7 @@ test "it ranks just as the model does" (
   }
 }
 
-// This is the layout of the saves that kept whole queries, for picks that are all from one
-// half-life.
+// This is the layout of the saves that kept whole queries.
 data OldSave is Bytes {
   half_life: Duration,
   pick_points: Int,
@@ -260,7 +259,8 @@ data NewSave is Bytes {
 
 data OldMemories { limit: Int, all: List<OldMemory> }
 data OldMemory { item: Text, prompt: OldPrompt, picks: OldCount }
-data OldCount { weight: Int, period: Int, past: Int? = none }
+data OldCount { weight: Int, period: Int, past: OldPast? = none }
+data OldPast { weight: Int, period: Int, peak: Int, first_period: Int }
 data OldLeaders { limit: Int, all: List<OldLeader> }
 data OldLeader { prompt: OldPrompt, item: Text }
 data OldPrompt { query: Text, context: Text }
@@ -345,8 +345,9 @@ fn expect_same_state(picks: Picks, model: Model) {
 
 type Ending = undo | list(Choice) | erase(Choice) | step(Step)
 
-// A pick, the items that are then shown alone, and what's done after that.
+// A wait, a pick, the items that are then shown alone, and what's done after that.
 data Round {
+  wait: Wait,
   pick: (Place, Item),
   shown: [(Place, Item)?; 4],
   should_reload: Bool,
@@ -364,7 +365,7 @@ test "it lists, erases and undoes just as the model does" (
   var picks = Picks.new(Settings { limit, half_life: Duration.from_ms(half_life) })
   var model = Model { limit, half_life, pick_points: 20, lead_margin: 10, now: start }
   for round in rounds {
-    compare(edit picks, edit model, [:pick(round.pick.0, round.pick.1)], stem)
+    compare(edit picks, edit model, [:wait(round.wait), :pick(round.pick.0, round.pick.1)], stem)
     for shown in round.shown {
       (place, item) = shown else continue
       compare(edit picks, edit model, [:rerank(place, [(item, 0)])], stem)
