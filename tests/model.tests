@@ -399,6 +399,22 @@ test "it lists, erases and undoes just as the model does" (
   }
 }
 
+test "a memory whose picks span two half-lives is undone just as in the model" {
+  var picks = Picks.new(Settings { limit: 2, half_life: 1ms })
+  var model = Model { limit: 2, half_life: 1, pick_points: 20, lead_margin: 10, now: 0 }
+  steps: List<Step> = [
+    :pick(Place { query: :empty, context: :shell }, :a),
+    :pick(Place { query: :fi, context: :editor }, :d),
+    :wait(100),
+    :pick(Place { query: :empty, context: :editor }, :a),
+    :pick(Place { query: :empty, context: :editor }, :a),
+  ]
+
+  compare(edit picks, edit model, steps, "")
+  expect picks.undo() and model.undo()
+  expect_same_state(picks, model)
+}
+
 // The gaps between picks are of every size, from none at all to hundreds of half-lives.
 type GapBits = Int where 0 <= it <= 40
 
