@@ -1,7 +1,7 @@
 # Notes
 
 ## Open questions
-None.
+- Should a very long query be shown whole in the history? The ticket on spellings asks for each query as it was typed, but rule 7 lets a memory keep only 500 characters. Rule 7 wins, so such a spelling is cut, as "Other rules" says.
 
 ## Rules that always hold
 1. I get back exactly the candidates that I supplied.
@@ -10,10 +10,12 @@ None.
 4. There are never more memories than the limit.
 5. The top result doesn't change until another has clearly overtaken it, and then it does. Forgetting, erasing and undoing can change it too.
 6. What I keep picking rises, as long as its memory isn't the weakest when a place is needed, and what I stop picking fades.
-7. However much I type or paste, no memory or leader keeps more than 500 characters of it.
+7. However much I type or paste, no memory or leader keeps more than 500 characters of it. That goes for a memory's spelling too.
 8. If I rerank, pick and undo, I get back the list that I picked from, for the same query, context, candidates and moment. That's so whatever was shown between the pick and the undo, even when the memory is full.
 9. Erasing removes exactly the memories that the same selection lists.
 10. Nothing that I erase or forget stays in the save, or comes back by undo.
+11. The history shows a memory's query as I typed it when I last picked it, as far as rule 7 allows.
+12. How I spelled a query never changes a ranking, a weight, or what's listed or erased by a selection.
 
 They all hold for long queries too, and after an earlier save is loaded. "Limits" in README.md says where they stop.
 
@@ -22,12 +24,13 @@ They all hold for long queries too, and after an earlier save is loaded. "Limits
 - A leader that's missing from a list loses the lead to that list's first candidate. An empty list changes nothing.
 - Candidates that tie keep the caller's order. Those that share an id all come back, and each gets that id's credit.
 - Queries are compared without regard to case, outer whitespace or how an accent is encoded. An accent counts as a character of its own, in Unicode's order, so "viê" isn't a prefix of "việt". Case follows Unicode's default rules, which don't pair Turkish I with ı. Ids and contexts are compared exactly.
+- A spelling is kept whole unless its query was cut, or it's over 500 code points with its outer whitespace. Then it loses that whitespace, and ends at the last whole code point that the kept query covers. So 300 É's are shown as 250, and 600 spaces before "FI" as "FI".
 - Shares are rounded down to thousandths, so a query of 500 characters and the empty query share nothing.
 - A pick joins an existing memory only if it's from the same half-life as that memory's latest pick or one of the next 16, counting half-lives from 1970. Otherwise it starts another, so that a late report or a wrong clock doesn't spoil a habit.
 - A memory that's dated in the future fades with its distance from now, after a grace of up to one half-life. A pick from the future takes nothing from what it weighs today.
 - Of memories that weigh the same, as all do by a clock that's years ahead, the one that fades to nothing in the earliest half-life is discarded, then the one whose latest pick is from the earliest half-life, and then the one that was made first. Time is measured in 1024ths of a half-life, so picks that are closer than that can weigh the same.
 - Picks that a new memory takes over count in full at its query and context, each from when it was made. A memory that would be taken over, but is dated in a later half-life than the pick, is spared unless they all are.
 - A memory, and an item's total support, stop growing at about a billion fresh picks.
-- Memories that have the same item, query and context are listed and counted one by one, and a selection matches all of them or none.
+- Memories that have the same item, query and context are listed and counted one by one, and a selection matches all of them or none. Each has its own spelling.
 - A selection's "related" goes by the text alone, so the empty query is related to one of 500 characters, though they share nothing.
 - For undo, a lead is broken when another item comes first there, and also when it's dropped to make room. An empty list doesn't break it.
