@@ -25,8 +25,6 @@ pub Prompt is StandIn {
   }
 }
 
-// The query is stored decomposed, so that a character which is still being composed, such as a
-// Korean syllable or a letter that will get an accent, is a prefix of the finished one.
 pub fn Prompt.of(typed: Str, context: Str) -> Prompt {
   claim result.context == context
 
@@ -34,14 +32,42 @@ pub fn Prompt.of(typed: Str, context: Str) -> Prompt {
   spec whole = unicode.nfd(unicode.name_key(typed))
   claim if whole.char_count() <= 500 { result.query == whole }
 
-  Prompt { query: start_of(unicode.nfd(unicode.name_key(typed))), context }
+  Prompt { query: start_of(folded(typed)), context }
 }
+
+// The query is stored decomposed, so that a character which is still being composed, such as a
+// Korean syllable or a letter that will get an accent, is a prefix of the finished one.
+fn folded(typed: Str) -> Text { unicode.nfd(unicode.name_key(typed)) }
 
 // Cuts a query that's already folded, trimmed and decomposed, since those change its length.
 fn start_of(query: Str) -> Str {
   if query.char_count() <= max_query_length { return query }
   unicode.trim(query.first_chars(max_query_length))
 }
+
+// A query as it was typed, which is only for showing.
+pub type Spelling = Text where it.char_count() <= max_query_length
+
+// Returns all that was typed, or if that's too long to keep, the part that the kept query covers.
+pub fn spelling_of(typed: Str) -> Spelling {
+  if typed.char_count() <= max_query_length and is_kept_whole(typed) { return typed }
+
+  // Folding can make several characters of one, so the cut may come before the 500th.
+  text = unicode.trim(typed)
+  lengths = List.filled_by(max_query_length, n => n + 1)
+  longest = lengths.partition_point(length => is_kept_whole(text.first_chars(length)))
+
+  // Accents are sorted before a query is cut, so it may have lost one that was typed earlier.
+  kept = start_of(folded(typed))
+  for length in reverse 1..=longest {
+    start = unicode.trim(text.first_chars(length))
+    if kept.starts_with(folded(start)) { return start }
+  }
+
+  ""
+}
+
+fn is_kept_whole(typed: Str) -> Bool { folded(typed).char_count() <= max_query_length }
 
 pub fn Prompt.share_with(self, other: Prompt) -> Share {
   // A pick counts in full at its own prompt, at most half at another, and not at an unrelated one.

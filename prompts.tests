@@ -86,3 +86,52 @@ test "whatever is typed, just its first 500 characters are kept, with no whitesp
   while kept.last() is some(char) and char.is_space() { _ = kept.pop() }
   expect Prompt.of(typed, "").query.char_list() == kept
 }
+
+fn xs(count: Int) -> Text { "X".repeat(count) }
+
+test "a spelling that fits is kept just as it was typed" {
+  typed = each("", "  ", " Straße\u{3000}", "CAFE\u{301}", xs(500), " {xs(498)} ", "😀".repeat(500))
+  expect spelling_of(typed) == typed
+}
+
+test "a spelling ends where its kept query does" {
+  expect spelling_of(xs(501)) == xs(500)
+  expect spelling_of("É".repeat(250) + " ") == "É".repeat(250) + " "
+  expect spelling_of("É".repeat(250) + "1") == "É".repeat(250)
+  expect spelling_of("ß".repeat(300)) == "ß".repeat(250)
+  expect spelling_of(xs(499) + " tail") == xs(499)
+  expect spelling_of("A" + " ".repeat(600) + "tail") == "A"
+}
+
+test "a spelling that's too long loses its outer whitespace first" {
+  expect spelling_of(" ".repeat(600) + "FI") == "FI"
+  expect spelling_of("FI" + "\u{3000}".repeat(600)) == "FI"
+  expect spelling_of(" " + xs(500)) == xs(500)
+  expect spelling_of(" ".repeat(501)) == ""
+}
+
+test "a spelling has no accent that its kept query lost" {
+  expect spelling_of(xs(499) + "É") == xs(499)
+  expect spelling_of(xs(498) + "E\u{323}\u{302}") == xs(498) + "E\u{323}"
+  expect spelling_of(xs(498) + "E\u{302}\u{323}") == xs(498) + "E"
+  expect spelling_of("\u{302}" + "\u{323}".repeat(500)) == ""
+}
+
+test "whatever is typed, its spelling has each piece that counts in full, and no more" (
+  runs: [(Piece, RunLength); 5],
+) {
+  pieces = runs.flat_map(((piece, length)) => List.filled(length, piece))
+  typed = pieces.map(piece => piece.typed).join("")
+  var kept = List<Piece>(), counted = 0, is_whole = pieces.size <= 500
+  for piece in pieces {
+    if kept.is_empty() and piece.is_space() { continue }
+    counted += piece.counted.char_count()
+    if counted <= 500 { kept.push(piece) } else if not piece.is_space() { is_whole = false }
+  }
+
+  while kept.last() is some(piece) and piece.is_space() { _ = kept.pop() }
+  start = kept.map(piece => piece.typed).join("")
+  expect spelling_of(typed) == if is_whole { typed } else { start }
+}
+
+fn Piece.is_space(self) -> Bool { self is :space | :wide_space }
