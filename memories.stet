@@ -3,15 +3,16 @@ part proofs/memories
 
 import bytes { Bytes }
 import ./fading { Count, Time, Weight, max_weight, one_pick }
-import ./prompts { Prompt, full_share }
+import ./prompts { Prompt, Spelling, full_share }
 import ./selections { Matcher }
 
 pub type Limit = Int where it >= 1
 
-pub data Memory { item: Text, prompt: Prompt, picks: Count }
+// The spelling is that of the last pick. It's none if that's the kept query, as in an earlier save.
+pub data Memory { item: Text, prompt: Prompt, picks: Count, spelling: Spelling? = none }
 
 // A memory as it's listed. The weight is in thousandths of a pick, rounded down.
-pub data Entry { item: Text, query: Text, context: Text, weight: Size }
+pub data Entry { item: Text, query: Text, typed: Text, context: Text, weight: Size }
 
 // The newest is last, which settles ties between picks that are too close in time to weigh apart.
 pub type Memories { pub readonly limit: Limit, pub readonly all: List<Memory> }
@@ -20,11 +21,23 @@ pub type Memories { pub readonly limit: Limit, pub readonly all: List<Memory> }
 pub Memories is Bytes
 
 // What a pick did. If it joined or replaced a memory, this has that one's index and what was there.
-pub type Change = added | joined(Size, Count) | replaced(Size, Memory)
+// `respelled` is a join that changed the spelling too. `joined` can't hold that, since earlier
+// saves have it with two values.
+pub type Change =
+  | added
+  | joined(Size, Count)
+  | respelled(Size, Count, Spelling?)
+  | replaced(Size, Memory)
 
 pub fn Memories.new(limit: Limit) -> Memories { Memories { limit, all: [] } }
 
-pub fn Memories.record(edit self, item: Str, prompt: Prompt, at: Time) -> Change {
+pub fn Memories.record(
+  edit self,
+  item: Str,
+  prompt: Prompt,
+  spelling: Spelling?,
+  at: Time,
+) -> Change {
   // Whichever memory is discarded, the item loses no support at this prompt, and no other gains
   // any.
   claim every now: Time, id: Text {
@@ -46,18 +59,19 @@ pub fn Memories.record(edit self, item: Str, prompt: Prompt, at: Time) -> Change
   }
 
   claim keeps_others(old @all, @all, @limit, item, prompt, at)
-  claim if (old @all).size < @limit { @all == after_pick(old @all, item, prompt, at) }
+  claim if (old @all).size < @limit { @all == after_pick(old @all, item, prompt, spelling, at) }
   claim @can_revert(result) and @reverted(result) == old @all
 
   if @all.find_where(memory => memory.can_take_pick(item, prompt, at)) is some(index) {
     proof fading.pick_always_adds_weight(@all[index].picks, at)
     earlier = @all[index].picks
     @all[index].picks = earlier.with_pick(at)
-    return :joined(index, earlier)
+    if @all[index].spelling == spelling { return :joined(index, earlier) }
+    return :respelled(index, earlier, replace(edit @all[index].spelling, spelling))
   }
 
   if @all.size < @limit {
-    @all.push(Memory { item, prompt, picks: Count.of_one_pick(at) })
+    @all.push(Memory { item, prompt, picks: Count.of_one_pick(at), spelling })
     return :added
   }
 
@@ -73,7 +87,7 @@ pub fn Memories.record(edit self, item: Str, prompt: Prompt, at: Time) -> Change
     Count.of_one_pick(at)
   }
 
-  @all.push(Memory { item, prompt, picks })
+  @all.push(Memory { item, prompt, picks, spelling })
   :replaced(weakest, lost)
 }
 
@@ -85,6 +99,10 @@ pub fn Memories.revert(edit self, change: Change) {
   match change {
     :added => _ = @all.pop()
     :joined(index, picks) => @all[index].picks = picks
+    :respelled(index, picks, spelling) => {
+      @all[index].picks = picks
+      @all[index].spelling = spelling
+    }
     :replaced(index, memory) => {
       _ = @all.pop()
       @all.insert(index, memory)
@@ -95,7 +113,7 @@ pub fn Memories.revert(edit self, change: Change) {
 pub fn Memories.can_revert(self, change: Change) -> Bool {
   match change {
     :added => not @all.is_empty()
-    :joined(index, _) | :replaced(index, _) => index < @all.size
+    :joined(index, _) | :respelled(index, _, _) | :replaced(index, _) => index < @all.size
   }
 }
 
@@ -104,6 +122,9 @@ pub spec fn Memories.reverted(self, change: Change) -> [Memory] {
   match change {
     :added => @all[..@all.size - 1]
     :joined(index, picks) => @all[..index] + [Memory { ..@all[index], picks }] + @all[index + 1..]
+    :respelled(index, picks, spelling) => {
+      @all[..index] + [Memory { ..@all[index], picks, spelling }] + @all[index + 1..]
+    }
     :replaced(index, memory) => @all[..index] + [memory] + @all[index..@all.size - 1]
   }
 }
@@ -133,7 +154,8 @@ pub fn Memory.entry(self, now: Time) -> Entry {
   claim 0 <= 1000 * @weight_for(@prompt, now) - result.weight * one_pick < one_pick
 
   weight = @picks.weight_at(now) * 1000 / one_pick
-  Entry { item: @item, query: @prompt.query, context: @prompt.context, weight }
+  typed = @spelling else @prompt.query
+  Entry { item: @item, query: @prompt.query, typed, context: @prompt.context, weight }
 }
 
 // Returns the weight of picks behind each item at this prompt. One that's left out has none.
@@ -203,11 +225,18 @@ spec fn Memory.is_of(self, item: Str, prompt: Prompt) -> Bool {
 }
 
 // What a pick does while there's room.
-pub spec fn after_pick(all: [Memory], item: Text, prompt: Prompt, at: Time) -> [Memory] {
+pub spec fn after_pick(
+  all: [Memory],
+  item: Text,
+  prompt: Prompt,
+  spelling: Spelling?,
+  at: Time,
+) -> [Memory] {
   index = all.find_where(memory => memory.can_take_pick(item, prompt, at))
-    else return all + [Memory { item, prompt, picks: Count.of_one_pick(at) }]
+    else return all + [Memory { item, prompt, picks: Count.of_one_pick(at), spelling }]
 
-  all[..index] + [Memory { item, prompt, picks: all[index].picks.with_pick(at) }] + all[index + 1..]
+  picks = all[index].picks.with_pick(at)
+  all[..index] + [Memory { item, prompt, picks, spelling }] + all[index + 1..]
 }
 
 // Finds the memory that weighs least, or the first of several. It spares one that the pick would

@@ -4,7 +4,7 @@ import ./fading { one_pick }
 fn day(n: Int) -> Time { Time.of(Moment.epoch() + 24h * n, 24h) }
 
 fn Memories.pick(edit self, query: Str, item: Str, on_day: Int, times: Int = 1) {
-  for _ in 0..times { _ = @record(item, Prompt.of(query, ""), day(on_day)) }
+  for _ in 0..times { _ = @record(item, Prompt.of(query, ""), none, day(on_day)) }
 }
 
 fn Memories.weight(self, query: Str, item: Str, on_day: Int) -> Int {

@@ -67,6 +67,12 @@ pub fn spelling_of(typed: Str) -> Spelling {
   ""
 }
 
+// Returns none if the kept query is already spelled that way, so that it isn't stored twice.
+pub fn Prompt.other_spelling(self, typed: Str) -> Spelling? {
+  spelling = spelling_of(typed)
+  if spelling == @query { none } else { spelling }
+}
+
 fn is_kept_whole(typed: Str) -> Bool { folded(typed).char_count() <= max_query_length }
 
 pub fn Prompt.share_with(self, other: Prompt) -> Share {

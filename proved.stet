@@ -325,6 +325,7 @@ pub fn forget_or_never_pick(settings: Settings, visits: [Visit], forgotten: Str)
       picks.remembered(),
       item,
       Prompt.of(visit.query, visit.context),
+      Prompt.of(visit.query, visit.context).other_spelling(visit.query),
       Time.of(visit.at, settings.half_life),
       forgotten,
     )

@@ -30,8 +30,8 @@ pub type Selection = selections.Selection
 // with the other. The query is treated like one that's typed.
 pub type QueryMatch = selections.QueryMatch
 
-// A memory as it's listed: its `item`, its `query` as it's kept, its `context`, and its `weight` in
-// thousandths of a pick.
+// A memory as it's listed: its `item`, its `query` as it's kept, that query as it was `typed` for
+// its last pick, its `context`, and its `weight` in thousandths of a pick.
 pub type Entry = memories.Entry
 
 // Points are in the units of the caller's scores. The defaults suit scores from 0 to about 100.
@@ -108,7 +108,7 @@ pub fn Picks.pick(edit self, query: Str, item: Str, context: Str, at: Moment) {
   )
 
   prompt = Prompt.of(query, context)
-  change = @memories.record(item, prompt, Time.of(at, @half_life))
+  change = @memories.record(item, prompt, prompt.other_spelling(query), Time.of(at, @half_life))
   @last_pick = LastPick.new(item, prompt, change, @leaders)
 }
 

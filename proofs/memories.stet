@@ -7,12 +7,13 @@ pub proof fn pick_ignores_other_items(
   all: [Memory],
   item: Text,
   prompt: Prompt,
+  spelling: Spelling?,
   at: Time,
   forgotten: Str,
 ) {
   spec kept = all.filter(memory => memory.item != forgotten)
-  claim after_pick(all, item, prompt, at).filter(memory => memory.item != forgotten)
-    == if item == forgotten { kept } else { after_pick(kept, item, prompt, at) }
+  claim after_pick(all, item, prompt, spelling, at).filter(memory => memory.item != forgotten)
+    == if item == forgotten { kept } else { after_pick(kept, item, prompt, spelling, at) }
 
   if all.find_where(memory => memory.can_take_pick(item, prompt, at)) is some(index) {
     spec left = all[..index].filter(memory => memory.item != forgotten)

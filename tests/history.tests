@@ -41,7 +41,7 @@ test "the empty query, context and item are values like any other" {
 test "equal weights go by item, query and context, in code point order" {
   texts = ["", "1", "10", "9", "z", "я", "\u{fffd}", "😀"]
   entries = texts.flat_map(item => texts.flat_map(query => {
-    texts.map(context => Entry { item, query, context, weight: 1000 })
+    texts.map(context => Entry { item, query, typed: query, context, weight: 1000 })
   }))
 
   var picks = Picks.new()

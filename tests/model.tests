@@ -173,6 +173,7 @@ fn Model.list(self, choice: Choice, stem: Str) -> List<Entry> {
   entries = chosen.map(habit => Entry {
     item: habit.item.name,
     query: habit.prompt.query,
+    typed: habit.prompt.query,
     context: habit.prompt.context.name,
     weight: @weight(habit) * 1000 / Int(2).pow(20),
   })
@@ -252,10 +253,13 @@ data NewSave is Bytes {
   half_life: Duration,
   pick_points: Int,
   lead_margin: Int,
-  memories: OldMemories,
+  memories: NewMemories,
   leaders: OldLeaders,
   last_pick: Int?,
 }
+
+data NewMemories { limit: Int, all: List<NewMemory> }
+data NewMemory { item: Text, prompt: OldPrompt, picks: OldCount, spelling: Text? }
 
 data OldMemories { limit: Int, all: List<OldMemory> }
 data OldMemory { item: Text, prompt: OldPrompt, picks: OldCount }
@@ -308,7 +312,7 @@ test "after an earlier save is loaded, it ranks just as the model does" (
 
   saved = bytes.encode(OldSave { half_life: 1s, pick_points: 20, lead_margin, memories, leaders })
   var picks = bytes.try_decode<Picks>(saved) else panic("it should load")
-  saved_again = bytes.try_decode<NewSave>(bytes.encode(picks)) else panic("just one field is new")
+  saved_again = bytes.try_decode<NewSave>(bytes.encode(picks)) else panic("just two fields are new")
   expect saved_again.last_pick is none
   expect saved_again.leaders.all == model.saved_leaders()
   expect not picks.undo()

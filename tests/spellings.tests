@@ -1,0 +1,141 @@
+// Each memory gives its query as it was typed for its last pick.
+import bytes
+import codec
+import remembered_picks { Picks, Selection, Settings }
+import ./helpers { is_saved, shown }
+
+// This is on 7 January 2027.
+fn noon() -> Moment { Moment.from_seconds(1_799_323_200) }
+
+fn picked_at(queries: [Str], limit: Int = 1000) -> Picks {
+  var picks = Picks.new(Settings { limit })
+  for query in queries { picks.pick(query, "b", "", noon()) }
+  picks
+}
+
+// Each memory is written as "item/query/typed weight".
+fn Picks.history(self) -> Text {
+  entries = @list(Selection {}, noon())
+  entries.map(entry => "{entry.item}/{entry.query}/{entry.typed} {entry.weight}").join(", ")
+}
+
+fn load(saved: [u8]) -> Picks { bytes.try_decode<Picks>(saved) else panic("it should load") }
+
+test "a query is listed with its capitals and its outer spaces" {
+  var picks = picked_at([" README "])
+  picks.pick("Straße", "c", "", noon())
+  picks.pick("  ", "d", "", noon())
+  expect picks.history() == "b/readme/ README  1000, c/strasse/Straße 1000, d//   1000"
+}
+
+test "spellings share a memory, which has the last one that was picked and not shown" {
+  var picks = picked_at(["FI", "Fi"])
+  picks.pick("fI", "a", "", noon())
+  expect picks.history() == "b/fi/Fi 2000, a/fi/fI 1000"
+  expect shown(edit picks, "FI ", [("a", 50), ("b", 50)]) == "b a"
+  expect picks.history() == "b/fi/Fi 2000, a/fi/fI 1000"
+}
+
+test "a query is listed with its own encoding of accents" {
+  expect picked_at(["Caf\u{e9}"]).history() == "b/cafe\u{301}/Caf\u{e9} 1000"
+  expect picked_at(["Caf\u{e9}", "CAFE\u{301}"]).history() == "b/cafe\u{301}/CAFE\u{301} 2000"
+}
+
+test "the pick that was reported last gives the spelling, even if it's dated earlier" {
+  var picks = picked_at(["FI"])
+  picks.pick("Fi", "b", "", noon() - 1s)
+  expect picks.list(Selection {}, noon()).map(entry => entry.typed) == ["Fi"]
+}
+
+test "a pick that starts a second memory of its query leaves the first one's spelling" {
+  var picks = picked_at(["FI"])
+  picks.pick("Fi", "b", "", noon() - 24h * 14)
+  expect picks.history() == "b/fi/FI 1000, b/fi/Fi 500"
+}
+
+test "undo brings back the spelling from before the pick, even after a save" {
+  first = each("FI", "Fi", "fi")
+  second = each("FI", "Fi", "fi")
+  var picks = load(bytes.encode(picked_at([first, second])))
+  expect picks.history() == "b/fi/{second} 2000"
+  expect picks.undo()
+  expect picks.history() == "b/fi/{first} 1000"
+}
+
+test "a memory that takes over another's picks has its own spelling, until it's undone" {
+  var picks = picked_at(["File", "File", "FI"], limit: 1)
+  expect picks.history() == "b/fi/FI 3000"
+  expect picks.undo()
+  expect picks.history() == "b/file/File 2000"
+}
+
+test "the order and selections go by the kept query" {
+  var picks = picked_at(["Zoo", "apple"])
+  expect picks.history() == "b/apple/apple 1000, b/zoo/Zoo 1000"
+  expect picks.erase(Selection { query: :exactly("ZOO") }) == 1
+  expect picks.history() == "b/apple/apple 1000"
+}
+
+test "no spelling of what's erased or forgotten stays in the save" {
+  var picks = picked_at(["SECRET", "Secret"])
+  expect is_saved(picks, "SECRET") and is_saved(picks, "Secret")
+  if each(true, false) {
+    picks.forget("b")
+  } else {
+    expect picks.erase(Selection { query: :exactly("secret") }) == 1
+  }
+
+  expect bytes.encode(picks) == bytes.encode(Picks.new())
+}
+
+test "a huge paste that's picked saves no more than its first 500 characters do" {
+  start = "X".repeat(500)
+  huge = each(start + "Y".repeat(1_000_000), " ".repeat(1_000_000) + start, start + " ".repeat(999))
+  picks = picked_at([huge, huge])
+  expect picks.history() == "b/{start.lower_ascii()}/{start} 2000"
+  expect bytes.encode(picks) == bytes.encode(picked_at([start, start]))
+}
+
+// The version before spellings wrote each of these saves.
+fn load_hex(hex: Str) -> Picks { load(codec.from_hex(hex) else panic("it's hex")) }
+
+// It had picked at "FI" twice.
+test "an earlier save's memory is spelled as its kept query, until it's picked again" {
+  var picks = load_hex(
+    "867d03c684d99adfa0ebba93f20a1d0040c7a119018531389c6f2073dd96deace060c24d19008319cecdde67fc"
+      + "1a00901819cf05e0822d8dfb9c4266694041621482e158eeeba1031971dd96deac8319cecdde67fc1a002031"
+      + "19cf05e0822d8dfb9c42666940416219e80382e158eeeb6019e803"
+  )
+
+  expect picks.history() == "b/fi/fi 2000"
+  expect picks.undo()
+  expect picks.history() == "b/fi/fi 1000"
+  picks.pick("Fi", "b", "", noon())
+  expect picks.history() == "b/fi/Fi 2000"
+}
+
+// It had picked at "GO" and then at "FI".
+test "an earlier save's last pick can be undone if it added a memory" {
+  var picks = load_hex(
+    "867d03c684d99adfa0ebba93f20a1d0040c7a119018531389c6f2073dd96deace060c0c35d822d8dfb9c426669"
+      + "4041621482e158eeeba2031971dd96deac8319cecdde67fc1a00901819cf05e0822d8dfb9c42676f40416283"
+      + "19cecdde67fc1a00901819cf05e0822d8dfb9c42666940416219e80382e158eeeb6019e803"
+  )
+
+  expect picks.history() == "b/fi/fi 1000, b/go/go 1000"
+  expect picks.undo()
+  expect picks.history() == "b/go/go 1000"
+}
+
+// With a limit of 1, it had picked at "File" twice and then at "FI".
+test "an earlier save's last pick can be undone if it took over a memory" {
+  var picks = load_hex(
+    "867d03c684d99adfa0ebba93f20a1d0040c7a119018531389c6f2073dd96deace060c21da000831971dd96deac"
+      + "8319cecdde67fc1a00203119cf05e0822d8dfb9c4466696c65404162822d8dfb9c4266694041621482e158ee"
+      + "eba1031971dd96deac8319cecdde67fc1a00b04919cf05e0822d8dfb9c4266694041620182e158eeeb6001"
+  )
+
+  expect picks.history() == "b/fi/fi 3000"
+  expect picks.undo()
+  expect picks.history() == "b/file/file 2000"
+}
