@@ -31,6 +31,6 @@ They all hold for long queries too, and after an earlier save is loaded. "Limits
 - Of memories that weigh the same, as all do by a clock that's years ahead, the one that fades to nothing in the earliest half-life is discarded, then the one whose latest pick is from the earliest half-life, and then the one that was made first. Time is measured in 1024ths of a half-life, so picks that are closer than that can weigh the same.
 - Picks that a new memory takes over count in full at its query and context, each from when it was made. A memory that would be taken over, but is dated in a later half-life than the pick, is spared unless they all are.
 - A memory, and an item's total support, stop growing at about a billion fresh picks.
-- Memories that have the same item, query and context are listed and counted one by one, and a selection matches all of them or none. Each has its own spelling.
+- Memories that have the same item, query and context are listed and counted one by one, and a selection matches all of them or none. Each has its own spelling, and if they weigh the same, the one that was made first is listed first.
 - A selection's "related" goes by the text alone, so the empty query is related to one of 500 characters, though they share nothing.
 - For undo, a lead is broken when another item comes first there, and also when it's dropped to make room. An empty list doesn't break it.

@@ -23,7 +23,24 @@ type StartMs = Int where -2_000_000_000_000 <= it <= 2_000_000_000_000
 type Wait = Int where 0 <= it <= 1800
 
 data Place { query: Query, context: Context }
-type Step = pick(Place, Item) | rerank(Place, List<(Item, Score)>) | forget(Item) | wait(Wait)
+
+type Step =
+  | pick(Place, Style, Item)
+  | rerank(Place, Style, List<(Item, Score)>)
+  | forget(Item)
+  | wait(Wait)
+
+// How a query is spelled. The model only uses that for the text that it lists.
+type Style = plain | capitals | indented | padded
+
+fn Style.spell(self, query: Str) -> Text {
+  match self {
+    :plain => query
+    :capitals => query.upper_ascii()
+    :indented => " " + query
+    :padded => " {query.replace("f", "F")}  "
+  }
+}
 
 // What counts of a query, and where it was typed. Queries here are of small ASCII letters.
 data Prompt { query: Text, context: Context }
@@ -34,7 +51,7 @@ fn counted(typed: Str, context: Context) -> Prompt {
 
 // The model keeps the time of every pick, in milliseconds. The latest is first. Picks are numbered,
 // and `began` is the one that made the habit.
-data Habit { prompt: Prompt, item: Item, times: List<Int>, began: Int }
+data Habit { prompt: Prompt, item: Item, typed: Text, times: List<Int>, began: Int }
 
 // How things were just before a pick. `held` is the leads that have lasted ever since.
 data Before {
@@ -90,7 +107,8 @@ fn Model.end_period(self, habit: Habit) -> Int {
   @period(later.now)
 }
 
-fn Model.pick(edit self, prompt: Prompt, item: Item) {
+fn Model.pick(edit self, prompt: Prompt, whole: Str, item: Item) {
+  typed = if whole.size <= 500 { whole } else { whole.trim().first_bytes(500) }
   leader = @leaders.first_where(lead => lead.0 == prompt).map(lead => lead.1)
   @before = Before { prompt, item, habits: @habits, leader, held: @leaders }
   @pick_count += 1
@@ -100,8 +118,9 @@ fn Model.pick(edit self, prompt: Prompt, item: Item) {
 
   if same is some(at) {
     @habits[at].times.insert(0, @now)
+    @habits[at].typed = typed
   } else if @habits.size < @limit {
-    @habits.push(Habit { prompt, item, times: [@now], began: @pick_count })
+    @habits.push(Habit { prompt, item, typed, times: [@now], began: @pick_count })
   } else {
     weakest = List
       .filled_by(@habits.size, at => at)
@@ -115,7 +134,7 @@ fn Model.pick(edit self, prompt: Prompt, item: Item) {
       times.extend(@habits[weakest].times)
     }
 
-    @habits[weakest] = Habit { prompt, item, times, began: @pick_count }
+    @habits[weakest] = Habit { prompt, item, typed, times, began: @pick_count }
   }
 }
 
@@ -153,12 +172,12 @@ fn Model.undo(edit self) -> Bool {
 }
 
 type Way = exactly | starting_with | related_to
-data Choice { item: Item?, context: Context?, query: (Way, Query)? }
+data Choice { item: Item?, context: Context?, query: (Way, Query, Style)? }
 
 fn Choice.has(self, item: Item, prompt: Prompt, stem: Str) -> Bool {
   if @item is not none and @item != item { return false }
   if @context is not none and @context != prompt.context { return false }
-  (way, query) = @query else return true
+  (way, query, _) = @query else return true
   given = counted(stem + query.text, prompt.context).query
   short = min(given.size, prompt.query.size)
   given[..short] == prompt.query[..short] and match way {
@@ -170,10 +189,10 @@ fn Choice.has(self, item: Item, prompt: Prompt, stem: Str) -> Bool {
 
 fn Model.list(self, choice: Choice, stem: Str) -> List<Entry> {
   chosen = @habits.filter(habit => choice.has(habit.item, habit.prompt, stem))
-  entries = chosen.map(habit => Entry {
+  entries = chosen.sorted_by(habit => habit.began).map(habit => Entry {
     item: habit.item.name,
     query: habit.prompt.query,
-    typed: habit.prompt.query,
+    typed: habit.typed,
     context: habit.prompt.context.name,
     weight: @weight(habit) * 1000 / Int(2).pow(20),
   })
@@ -196,15 +215,15 @@ fn compare(edit picks: Picks, edit model: Model, steps: [Step], stem: Str) {
   for step in steps {
     now = Moment.from_ms(model.now)
     match step {
-      :pick(place, item) => {
-        typed = stem + place.query.text
-        picks.pick(typed, item.name, place.context.name, now)
-        model.pick(counted(typed, place.context), item)
+      :pick(place, style, item) => {
+        query = stem + place.query.text
+        picks.pick(style.spell(query), item.name, place.context.name, now)
+        model.pick(counted(query, place.context), style.spell(query), item)
       }
-      :rerank(place, entries) => {
-        typed = stem + place.query.text
-        expect picks.rerank(typed, candidates(entries), place.context.name, now)
-          == candidates(model.rerank(counted(typed, place.context), entries))
+      :rerank(place, style, entries) => {
+        query = stem + place.query.text
+        expect picks.rerank(style.spell(query), candidates(entries), place.context.name, now)
+          == candidates(model.rerank(counted(query, place.context), entries))
       }
       :forget(item) => {
         picks.forget(item.name)
@@ -294,13 +313,14 @@ test "after an earlier save is loaded, it ranks just as the model does" (
   var model = Model { limit, half_life: 1000, pick_points: 20, lead_margin, now: 0 }
   var memories = OldMemories { limit, all: [] }, leaders = OldLeaders { limit, all: [] }
 
-  // Every memory stays, with its picks.
+  // Every memory stays, with its picks, and is spelled as its kept query.
   for (place, item, count) in picked.first_items(limit) {
     picks = OldCount { weight: count << 20, period: 0 }
     memories.all.push(OldMemory { item: item.name, prompt: place.whole(stem), picks })
     prompt = counted(stem + place.query.text, place.context)
     model.pick_count += 1
-    model.habits.push(Habit { prompt, item, times: List.filled(count, 0), began: model.pick_count })
+    times = List.filled(count, 0)
+    model.habits.push(Habit { prompt, item, typed: prompt.query, times, began: model.pick_count })
   }
 
   // Of the leaders that now have the same prompt, the last one stays.
@@ -318,14 +338,15 @@ test "after an earlier save is loaded, it ranks just as the model does" (
   expect not picks.undo()
 
   compare(edit picks, edit model, steps, stem)
+  expect_same_state(picks, model)
 }
 
 fn Choice.selection(self, stem: Str) -> Selection {
   var selection = Selection {}
   if @item is some(item) { selection.item = item.name }
   if @context is some(context) { selection.context = context.name }
-  if @query is some((way, query)) {
-    typed = stem + query.text
+  if @query is some((way, query, style)) {
+    typed = style.spell(stem + query.text)
     selection.query = match way {
       :exactly => :exactly(typed)
       :starting_with => :starting_with(typed)
@@ -352,8 +373,8 @@ type Ending = undo | list(Choice) | erase(Choice) | step(Step)
 // A wait, a pick, the items that are then shown alone, and what's done after that.
 data Round {
   wait: Wait,
-  pick: (Place, Item),
-  shown: [(Place, Item)?; 4],
+  pick: (Place, Style, Item),
+  shown: [(Place, Style, Item)?; 4],
   should_reload: Bool,
   endings: [Ending?; 2],
 }
@@ -369,10 +390,11 @@ test "it lists, erases and undoes just as the model does" (
   var picks = Picks.new(Settings { limit, half_life: Duration.from_ms(half_life) })
   var model = Model { limit, half_life, pick_points: 20, lead_margin: 10, now: start }
   for round in rounds {
-    compare(edit picks, edit model, [:wait(round.wait), :pick(round.pick.0, round.pick.1)], stem)
+    pick = Step.pick(round.pick.0, round.pick.1, round.pick.2)
+    compare(edit picks, edit model, [:wait(round.wait), pick], stem)
     for shown in round.shown {
-      (place, item) = shown else continue
-      compare(edit picks, edit model, [:rerank(place, [(item, 0)])], stem)
+      (place, style, item) = shown else continue
+      compare(edit picks, edit model, [:rerank(place, style, [(item, 0)])], stem)
     }
 
     if round.should_reload {
@@ -407,11 +429,11 @@ test "a memory whose picks span two half-lives is undone just as in the model" {
   var picks = Picks.new(Settings { limit: 2, half_life: 1ms })
   var model = Model { limit: 2, half_life: 1, pick_points: 20, lead_margin: 10, now: 0 }
   steps: List<Step> = [
-    :pick(Place { query: :empty, context: :shell }, :a),
-    :pick(Place { query: :fi, context: :editor }, :d),
+    :pick(Place { query: :empty, context: :shell }, :plain, :a),
+    :pick(Place { query: :fi, context: :editor }, :plain, :d),
     :wait(100),
-    :pick(Place { query: :empty, context: :editor }, :a),
-    :pick(Place { query: :empty, context: :editor }, :a),
+    :pick(Place { query: :empty, context: :editor }, :plain, :a),
+    :pick(Place { query: :empty, context: :editor }, :plain, :a),
   ]
 
   compare(edit picks, edit model, steps, "")

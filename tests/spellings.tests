@@ -2,6 +2,7 @@
 import bytes
 import codec
 import remembered_picks { Picks, Selection, Settings }
+import unicode
 import ./helpers { is_saved, shown }
 
 // This is on 7 January 2027.
@@ -76,6 +77,14 @@ test "the order and selections go by the kept query" {
   expect picks.history() == "b/apple/apple 1000"
 }
 
+test "memories that differ only in spelling are listed in the order that they were made" {
+  first = each("FI", "fi")
+  var picks = Picks.new()
+  picks.pick(first, "b", "", noon() - 24h * 9000)
+  picks.pick("Fi", "b", "", noon() - 24h * 8000)
+  expect picks.history() == "b/fi/{first} 0, b/fi/Fi 0"
+}
+
 test "no spelling of what's erased or forgotten stays in the save" {
   var picks = picked_at(["SECRET", "Secret"])
   expect is_saved(picks, "SECRET") and is_saved(picks, "Secret")
@@ -138,4 +147,29 @@ test "an earlier save's last pick can be undone if it took over a memory" {
   expect picks.history() == "b/fi/fi 3000"
   expect picks.undo()
   expect picks.history() == "b/file/file 2000"
+}
+
+type StemLength = Int where 490 <= it <= 500
+
+test "whatever is typed, a spelling is a start of it, with no more than the kept query has" (
+  tail: Text,
+  stem: StemLength?,
+) {
+  typed = "X".repeat(stem else 0) + tail
+  entry = picked_at([typed]).list(Selection {}, noon())[0]
+  expect entry.typed.char_count() <= 500
+  expect entry.typed == typed or unicode.trim(typed).starts_with(entry.typed)
+  expect entry.query.starts_with(picked_at([entry.typed]).list(Selection {}, noon())[0].query)
+  if typed.char_count() <= 100 { expect entry.typed == typed }
+}
+
+test "every character is listed as it was typed" {
+  for first in 0..0x110000 by 128 {
+    var typed = ""
+    for code in first..first + 128 {
+      if Char.of(u32(code)) is some(char) { typed.push_char(char) }
+    }
+
+    expect picked_at([typed]).list(Selection {}, noon())[0].typed == typed
+  }
 }
