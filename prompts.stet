@@ -48,20 +48,15 @@ fn start_of(query: Str) -> Str {
 // A query as it was typed, which is only for showing.
 pub type Spelling = Text where it.char_count() <= max_query_length
 
-// Returns all that was typed, or if that's too long to keep, the part that the kept query covers.
-pub fn spelling_of(typed: Str) -> Spelling {
-  if typed.char_count() <= max_query_length and is_kept_whole(typed) { return typed }
-
-  // Folding can make several characters of one, so the cut may come before the 500th.
-  text = unicode.trim(typed)
-  lengths = List.filled_by(max_query_length, n => n + 1)
-  longest = lengths.partition_point(length => is_kept_whole(text.first_chars(length)))
+// Returns all that was typed for this prompt, or if that's too long, the part that its query keeps.
+pub fn Prompt.spelling(self, typed: Str) -> Spelling {
+  if typed.first_chars(max_query_length) == typed and folded(typed) == @query { return typed }
 
   // Accents are sorted before a query is cut, so it may have lost one that was typed earlier.
-  kept = start_of(folded(typed))
-  for length in reverse 1..=longest {
+  text = unicode.trim(typed).first_chars(max_query_length)
+  for length in reverse 1..=length_before_cut(text) {
     start = unicode.trim(text.first_chars(length))
-    if kept.starts_with(folded(start)) { return start }
+    if @query.starts_with(folded(start)) { return start }
   }
 
   ""
@@ -69,11 +64,20 @@ pub fn spelling_of(typed: Str) -> Spelling {
 
 // Returns none if the kept query is already spelled that way, so that it isn't stored twice.
 pub fn Prompt.other_spelling(self, typed: Str) -> Spelling? {
-  spelling = spelling_of(typed)
+  spelling = @spelling(typed)
   if spelling == @query { none } else { spelling }
 }
 
-fn is_kept_whole(typed: Str) -> Bool { folded(typed).char_count() <= max_query_length }
+// Folding can make several characters of one, so the cut may come before the 500th that was typed.
+fn length_before_cut(text: Str) -> Size {
+  var counted = 0
+  for length, char in text.char_list() {
+    counted += if Int(char) < 128 or char.is_space() { 1 } else { folded("{char}").char_count() }
+    if counted > max_query_length { return length }
+  }
+
+  text.char_count()
+}
 
 pub fn Prompt.share_with(self, other: Prompt) -> Share {
   // A pick counts in full at its own prompt, at most half at another, and not at an unrelated one.

@@ -87,6 +87,8 @@ test "whatever is typed, just its first 500 characters are kept, with no whitesp
   expect Prompt.of(typed, "").query.char_list() == kept
 }
 
+fn spelling_of(typed: Str) -> Text { Prompt.of(typed, "").spelling(typed) }
+
 fn xs(count: Int) -> Text { "X".repeat(count) }
 
 test "a spelling that fits is kept just as it was typed" {
