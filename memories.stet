@@ -58,7 +58,7 @@ pub fn Memories.record(
     }
   }
 
-  claim keeps_others(old @all, @all, @limit, item, prompt, at)
+  claim keeps_others(old @all, @all, @limit, item, prompt, spelling, at)
   claim if (old @all).size < @limit { @all == after_pick(old @all, item, prompt, spelling, at) }
   claim @can_revert(result) and @reverted(result) == old @all
 
@@ -149,6 +149,7 @@ pub fn Memories.list(self, matcher: Matcher, now: Time) -> List<Entry> {
 
 pub fn Memory.entry(self, now: Time) -> Entry {
   claim result.item == @item and result.query == @prompt.query and result.context == @prompt.context
+  claim result.typed == (@spelling else @prompt.query) and result.typed.char_count() <= 500
 
   // It's what a ranking at the memory's own prompt would count, rounded down.
   claim 0 <= 1000 * @weight_for(@prompt, now) - result.weight * one_pick < one_pick
@@ -184,24 +185,28 @@ pub spec fn support_of(all: [Memory], item: Str, prompt: Prompt, now: Time) -> I
   )
 }
 
-// Whether a pick has only changed or added a memory of its own item and prompt. If there was no
-// room to add one, it may have discarded one other. The rest keep their order.
+// Whether a pick has only changed or added a memory of its own item and prompt, which now has its
+// spelling. If there was no room to add one, it may have discarded one other. The rest keep their
+// order.
 pub spec fn keeps_others(
   before: [Memory],
   after: [Memory],
   limit: Int,
   item: Str,
   prompt: Prompt,
+  spelling: Spelling?,
   at: Time,
 ) -> Bool {
   is_joined = after.size == before.size and any own in 0..after.size {
     before[own].is_of(item, prompt)
       and after[own].is_of(item, prompt)
+      and after[own].spelling == spelling
       and every index, memory in before { index == own or after[index] == memory }
   }
 
   if is_joined { return true }
   if after.last() is not some(newest) or not newest.is_of(item, prompt) { return false }
+  if newest.spelling != spelling { return false }
 
   others = after[..after.size - 1]
   others == before

@@ -321,15 +321,17 @@ pub fn forget_or_never_pick(settings: Settings, visits: [Visit], forgotten: Str)
     _ = picks.rerank(visit.query, visit.candidates, visit.context, visit.at)
     _ = without.rerank(visit.query, visit.candidates, visit.context, visit.at)
     item = visit.item else continue
+    spec before = picks.remembered()
+    picks.pick(visit.query, item, visit.context, visit.at)
+    spec prompt = Prompt.of(visit.query, visit.context)
     proof memories.pick_ignores_other_items(
-      picks.remembered(),
+      before,
       item,
-      Prompt.of(visit.query, visit.context),
-      Prompt.of(visit.query, visit.context).other_spelling(visit.query),
+      prompt,
+      prompt.other_spelling(visit.query),
       Time.of(visit.at, settings.half_life),
       forgotten,
     )
-    picks.pick(visit.query, item, visit.context, visit.at)
     if item != forgotten { without.pick(visit.query, item, visit.context, visit.at) }
   }
 
@@ -349,6 +351,28 @@ pub fn list_around_erase(
   before = picks.list(selection, now)
   count = picks.erase(selection)
   (before, count, picks.list(selection, now))
+}
+
+// Returns the whole history after a pick.
+pub fn list_after_pick(
+  edit picks: Picks,
+  query: Str,
+  item: Str,
+  context: Str,
+  at: Moment,
+  now: Moment,
+) -> List<Entry> {
+  claim if prompts.fits_whole(query) {
+    any entry in result {
+      entry.item == item and entry.context == context and entry.typed == query
+    }
+  }
+
+  picks.pick(query, item, context, at)
+  entries = picks.list(Selection {}, now)
+  spec time = Time.of(now, picks.settings().half_life)
+  prove every memory in picks.remembered() { entries.has(memory.entry(time)) }
+  entries
 }
 
 // A list that's shown, with nothing picked from it.

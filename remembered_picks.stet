@@ -94,7 +94,9 @@ pub fn Picks.limit(self) -> Limit { @memories.limit }
 // were, such as the kind of file that was open, or "" if there's none.
 pub fn Picks.pick(edit self, query: Str, item: Str, context: Str, at: Moment) {
   claim any memory in @memories.all {
-    memory.item == item and memory.prompt == Prompt.of(query, context)
+    memory.item == item
+      and memory.prompt == Prompt.of(query, context)
+      and (not prompts.fits_whole(query) or (memory.spelling else memory.prompt.query) == query)
   }
 
   claim identical(self, Picks { ..old self, memories: @memories, last_pick: @last_pick })
@@ -104,6 +106,7 @@ pub fn Picks.pick(edit self, query: Str, item: Str, context: Str, at: Moment) {
     @limit(),
     item,
     Prompt.of(query, context),
+    Prompt.of(query, context).other_spelling(query),
     Time.of(at, @half_life),
   )
 
