@@ -1,8 +1,8 @@
 // The package's rules, each as a function that makes the real calls. Users can't import this file.
 import ./fading { Time, one_pick }
-import ./memories
+import ./memories { Memories }
 import ./ordering
-import ./prompts { Prompt }
+import ./prompts { Prompt, Spelling }
 import ./remembered_picks { Candidate, Entry, Picks, Selection, Settings }
 
 // Returns the list as it's shown before and after a pick.
@@ -449,4 +449,35 @@ pub fn rerank_around_undo(
   }
 
   (before, after)
+}
+
+// Records one pick, spelled two ways, in two sets of memories that differ only in spelling.
+pub fn record_spelled_two_ways(
+  edit one: Memories,
+  edit other: Memories,
+  item: Str,
+  prompt: Prompt,
+  spelling: Spelling?,
+  other_spelling: Spelling?,
+  at: Time,
+) {
+  proved require one.limit == other.limit and memories.differ_only_in_spelling(one.all, other.all)
+  claim memories.differ_only_in_spelling(one.all, other.all)
+
+  proof memories.pick_ignores_spellings(one, other, item, prompt, at)
+  _ = one.record(item, prompt, spelling, at)
+  _ = other.record(item, prompt, other_spelling, at)
+}
+
+// Memories that differ only in spelling give each candidate the same standing.
+pub proof fn spelling_changes_no_standing(
+  one: Picks,
+  other: Picks,
+  candidate: Candidate,
+  prompt: Prompt,
+  now: Moment,
+) {
+  require one.settings() == other.settings()
+  require memories.differ_only_in_spelling(one.remembered(), other.remembered())
+  claim one.standing(candidate, prompt, now) == other.standing(candidate, prompt, now)
 }
