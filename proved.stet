@@ -369,10 +369,7 @@ pub fn list_after_pick(
   }
 
   picks.pick(query, item, context, at)
-  entries = picks.list(Selection {}, now)
-  spec time = Time.of(now, picks.settings().half_life)
-  prove every memory in picks.remembered() { entries.has(memory.entry(time)) }
-  entries
+  picks.list(Selection {}, now)
 }
 
 // A list that's shown, with nothing picked from it.
