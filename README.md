@@ -24,14 +24,14 @@ demo/main.stet follows a palette as a habit forms and is replaced.
 | `rerank(query, candidates, context, now)` | Returns your candidates, best first, with their scores unchanged. It remembers which came first, so call it for the lists that you show. |
 | `pick(query, item, context, at)` | Records that the user chose the candidate with that id. The context is any tag, or `""`. |
 | `forget(item)` | Deletes everything that's remembered about an item. |
-| `list(selection, now)` | Returns the `item`, `query`, `context` and `weight` of each memory that matches, heaviest first. |
+| `list(selection, now)` | Returns the `item`, `query`, `context` and `weight` of each memory that matches, and its query as it was `typed`, heaviest first. |
 | `erase(selection)` | Deletes the memories and the leaders that match, and returns how many memories went. |
 | `undo()` | Takes back the pick that was reported last, and returns whether there was one to take back. |
 | `memory_count()`, `limit()` | How many memories there are, and can be. |
 
 To keep the picks between runs, `import bytes`, save `bytes.encode(picks)`, and load it with `bytes.try_decode<Picks>(saved)`. The bytes include the settings and the queries that were typed. The package reads no clock and no files.
 
-Saves from earlier versions still load, with nothing to undo, though those versions can't read this one's. If your program has run `stet accept`, run it again, since a save has one new field. An earlier save's queries are cut to 500 characters as they load. Every memory stays, with its picks, and if several leaders then have the same query and context, the one that was shown last stays. If your program ran `stet accept` with a version that kept whole queries, `stet check` will ask you to confirm this. Give one `stet accept` the three `:same` words and the two `=` words that it prints, and not `:lost`.
+Saves from earlier versions still load, though those versions can't read this one's. Their last pick can be undone if it could before, and each of their memories gives its kept query as `typed` until it's picked again. If your program has run `stet accept`, run it again, since a save now has spellings. An earlier save's queries are cut to 500 characters as they load. Every memory stays, with its picks, and if several leaders then have the same query and context, the one that was shown last stays. If your program ran `stet accept` with a version that kept whole queries, `stet check` will ask you to confirm this. Give one `stet accept` the three `:same` words and the two `=` words that it prints, and not `:lost`.
 
 ## Seeing, erasing and undoing
 ```stet
@@ -39,11 +39,11 @@ import local/remembered_picks { Picks, Selection }
 
 fn main() {
   var picks = Picks.new()
-  picks.pick("fi", "find", context: "editor", at: Clock.now())
+  picks.pick("Fi", "find", context: "editor", at: Clock.now())
 
   // A history page.
   for entry in picks.list(Selection {}, now: Clock.now()) {
-    Console.print("{entry.item} {entry.query} {entry.context} {entry.weight}")
+    Console.print("{entry.item} {entry.typed} {entry.context} {entry.weight}")
   }
 
   // Undo.
@@ -60,7 +60,7 @@ fn main() {
 }
 ```
 
-**A selection** may give an `item`, a `context` and a `query`, and all that it gives has to match. What's left out matches anything, and `""` is a value like any other. The query is treated like a typed one. A listed item, context and query always select their memory.
+**A selection** may give an `item`, a `context` and a `query`, and all that it gives has to match. What's left out matches anything, and `""` is a value like any other. The query is treated like a typed one. A listed `item`, `context` and `query` always select their memory, so pass back `query` and not `typed`.
 
 | `query` | It matches a kept query that |
 |-|-|
@@ -68,14 +68,16 @@ fn main() {
 | `:starting_with("fi")` | starts with it, as "fi" and "file" do |
 | `:related_to("fi")` | starts with it or is a start of it, so "f" and "" too |
 
-**A history page.** A weight is what a ranking at the memory's own query and context would count, in thousandths of a pick, rounded down. Memories that weigh 0 are listed too. Equal weights go by item, query and context, in code point order. The query is as it's kept, so " FI" is listed as "fi".
+**A history page.** A weight is what a ranking at the memory's own query and context would count, in thousandths of a pick, rounded down. Memories that weigh 0 are listed too. Equal weights go by item, `query` and context, in code point order.
+
+Show `typed`, which is the text that you reported with the pick, such as " Straße". `query` is the form that's kept for matching, such as "strasse". Spellings of one query share a memory, and it gives that of the last pick that was reported into it, whatever its date. Reranking changes no spelling. One that's too long to keep is cut (see "Long queries").
 
 **Stop suggesting this here.** Picks at related queries and in other contexts count here too, so the example erases those as well. A narrower selection leaves their share. At the empty query, every query is related. Erasing by an item alone is the same as forgetting it.
 
 **A secret.** Leaders hold the queries that were typed, even if nothing was picked, but they aren't listed or counted. So `erase` can return 0 and still have removed one. A secret's shorter prefixes stay unless they match, as "h" and "hu" do above. `:related_to("hunter2")` takes them all, along with every habit at those prefixes and at the empty query. Save again afterward, and replace the old bytes.
 
 **Undo.** Only the last pick can be undone, and only once. Any `forget` or `erase` ends the chance, even one that matches nothing. Reranking, listing, saving and loading don't.
-- The memories become just what they were before the pick. One that it discarded or took over stays in the save until the chance ends, and isn't counted, listed or used in ranking meanwhile.
+- The memories become just what they were before the pick, with their spellings. A spelling that it replaced, or a memory that it discarded or took over, stays in the save until the chance ends, and isn't counted, listed or used in ranking meanwhile.
 - At the pick's query and context, the leader is again what it was, or none, and counts as just shown.
 - Elsewhere, the item loses each lead that it hasn't held without a break since before the pick. Other leaders stay, as the limit allows.
 
@@ -95,8 +97,8 @@ Pass any of these, as in `Picks.new(Settings { limit: 200 })`. Scores are whole 
 - **Related queries.** If one query is a prefix of the other, a pick counts for (shorter length + 1) / (longer length + 1), halved. So a pick at "file" is worth 0.3 of one at "fi", and 0.1 at the empty query. Case doesn't matter.
 - **Context.** A pick from another context counts for a quarter.
 - **The leader.** What came first for a query and context stays first until it's beaten by more than `lead_margin`. Leaders are kept apart from the memories, for the `limit` queries and contexts that were shown most recently.
-- **When it's full.** A new memory replaces the one that now weighs least. If that one counted for the same item at this query, the new one takes over its picks.
-- **Long queries.** Only the first 500 characters of a query count, and nothing after them is kept or saved. They're counted once case and outer whitespace are set aside, with an accent as a character of its own, and whitespace that the cut leaves at the end is dropped. Queries that are then equal are the same query. Ids and contexts are kept whole.
+- **When it's full.** A new memory replaces the one that now weighs least. If that one counted for the same item at this query, the new one takes over its picks, but not its spelling.
+- **Long queries.** Only the first 500 characters of a query count, and nothing after them is kept or saved. They're counted once case and outer whitespace are set aside, with an accent as a character of its own, and whitespace that the cut leaves at the end is dropped. Queries that are then equal are the same query. If a query is cut, or is over 500 code points as it's typed, its `typed` loses its outer whitespace and has just the start that counts. Ids and contexts are kept whole.
 
 Picking, reranking, listing and erasing each scan all the memories. In bench/main.stet, with 1,000 memories, a pick takes about 0.01 ms, and reranking takes 0.06 ms for 100 candidates or 1.4 ms for 10,000.
 
@@ -120,11 +122,13 @@ Picking, reranking, listing and erasing each scan all the memories. In bench/mai
 - After an item is forgotten, no memory or lead names it, and only your score for it counts. Every other item keeps its credit and its leads.
 - If you show at most `limit` lists, pick from any of them and then forget an item, the memories are just as if it had never been picked. The leaders may not be (see "Limits").
 - Listing returns just the memories that the selection matches, heaviest first, each with the weight that a ranking at its own query and context counts, rounded down.
+- After a pick, the history gives its query just as it was typed, if that's at most 500 characters, both as it's typed and as it's counted. It's the memory that the pick joined or made that gets the spelling, and reranking changes none.
+- Memories that differ only in spelling give every candidate the same credit. They still differ only in spelling after they record the same pick, however it's spelled.
 - Erasing removes and counts exactly those memories, and removes the leaders that match. The other memories and leaders stay, in their order. After it, or after forgetting or undoing, nothing is kept for undo, and then `undo` changes nothing.
-- If you pick, show any lists and undo, the memories are exactly as they were, in their order, and so is the leader at the pick's query and context. The item is left with no lead that it didn't have before.
+- If you pick, show any lists and undo, the memories are exactly as they were, with their spellings and in their order, and so is the leader at the pick's query and context. The item is left with no lead that it didn't have before.
 - If you rerank, pick, show any lists and undo, the same query, context, candidates and moment give the list that you picked from, even when the memory is full.
 - There are never more memories than the limit, or more leaders.
-- No memory or leader keeps more than 500 characters of a query, whether it was typed or loaded. A query that's typed isn't cut unless it's over that.
+- No memory or leader keeps more than 500 characters of a query, whether it was typed or loaded. A kept query isn't cut unless it's over that. A spelling has at most 500 code points, and a pick's spelling, once case, outer whitespace and the encoding of accents are set aside, is the kept query or a start of it.
 - From one reranking to the next of the same query and context, with nothing done between them, the leader stays first if it's still a candidate and nothing beats it by more than the margin. Otherwise the best candidate comes first.
 - A pick changes no leader, and nor does an empty list. Reranking keeps the leaders of other queries and contexts, except that if those fill the limit, the one that was shown longest ago is dropped.
 - Nothing overflows or is indexed out of range.
@@ -133,14 +137,15 @@ The laws that span several calls are in proved.stet. The proofs take "the same q
 
 ## What's only tested
 - Which queries count as the same, which characters of a long one are kept, and the exact shares for a prefix or another context.
+- How much of a long query's spelling is kept, and that spelling changes nothing else in a whole session, such as the list's order or what a selection matches.
 - Fading within a half-life, and what a memory weighs when some of its picks are in the future.
 - Which memory is discarded when different picks weigh the same, or when some are the picked item's and are dated later.
 - That a pick into a full memory adds no more than itself and the picks that it takes over.
 - The order of listed memories that weigh the same, and that a listed query selects its own memory.
 - That undo keeps an unbroken lead and other items' leads, takes one that was lost and won back, and counts the old leader as just shown.
-- That an undo works after saving and loading, and that what's erased is gone from the bytes.
+- That spellings last and an undo works after saving and loading, and that what's erased is gone from the bytes.
 - The default settings, and saving and loading. Of loading, one step is proved: it leaves one leader for each query and context, the one that was shown last.
 
-tests/model.tests compares generated sessions with a plain model, with generated settings and a clock that moves forward. It does so for short and long queries, with listing, erasing and undoing, and after loading a generated earlier save. Clocks that go back are tested against the rules there, and against upper and lower bounds in fading.tests.
+tests/model.tests compares generated sessions with a plain model, with generated settings and a clock that moves forward. It does so for short and long queries, spelled in several ways, with listing, erasing and undoing, and after loading a generated earlier save. Clocks that go back are tested against the rules there, and against upper and lower bounds in fading.tests.
 
 The ranges of the settings, and the limits and ranges in bytes that are loaded, are checked at run time.
