@@ -111,29 +111,42 @@ Picking, reranking, listing and erasing each scan all the memories. In bench/mai
 - **New habits.** No place is kept for them. If the memory is full and all the others weigh more than one pick, two new habits that are picked in turn discard each other until an old one has faded.
 
 ## What's proved
-- Reranking returns exactly the candidates supplied.
-- Your settings are kept as you gave them, and are the ones that the rules below use.
-- If you rerank, pick an item, and rerank the same candidates with the same query, context and `now`, the item is no lower, even if a memory was discarded. That's for any `now`, and any date on the pick.
-- While there's room, the item is also no lower than it would have been without the pick, whether or not you reranked first. Once the memory is full, it can be (see "Limits").
-- At its own time, query and context, a pick adds at least one whole pick to its item, up to 500 million, and nothing to any other. Picking a candidate n × n times at one moment puts it first, if its score plus n × `pick_points` beats what each of the others had by more than the margin. That's for n up to 20,000.
-- A memory that isn't dated in the future loses half its weight in one half-life, to within rounding.
-- A pick changes at most one memory. While there's room, it leaves alone those of other items, queries and contexts. One that it discards weighs no more, by the pick's date, than any that stays, and is the oldest of those with the same picks. That leaves out the picked item's memories that are dated in a later half-life.
+**Reranking**
+- It returns exactly the candidates supplied.
+- If you rerank twice in a row at the same query and context, the leader stays first if it's still a candidate and nothing beats it by more than the margin. Otherwise the best candidate comes first.
+- It keeps the leaders of other queries and contexts, except that if those fill the limit, the one that was shown longest ago is dropped. An empty list changes no leader, and nor does a pick.
 - A memory counts in full for its own query and context, at most half for any other, and not at all where neither query is a prefix of the other.
+- A memory that isn't dated in the future loses half its weight in one half-life, to within rounding.
+
+**Picking**
+- If you rerank, pick an item, and rerank the same candidates with the same query, context and `now`, the item is no lower. That's so even if a memory was discarded, and whatever the pick's date.
+- While there's room, the item is also no lower than it would have been without the pick, whether or not you reranked first. Once the memory is full, it can be (see "Limits").
+- At its own time, query and context, a pick adds at least one whole pick to its item, until that has 500 million. It adds nothing to any other item.
+- Enough picks put a candidate first. n × n picks at one moment are enough, if its score plus n × `pick_points` beats each other candidate's score and credit by more than the margin. That's for n up to 20,000.
+- A pick adds or changes just one memory, which is of its own item, query and context. Only when the memory is full does it discard one.
+- The one that's discarded weighs least as of the pick's date, and is the oldest of any with the same picks. The picked item's memories from a later half-life are left out of that comparison.
+
+**The history and spellings**
+- Listing returns just the memories that the selection matches, heaviest first. Each has the weight that a ranking at its own query and context counts for it, rounded down.
+- After a pick, its memory gives the query just as it was typed, unless it's over 500 characters as typed or as counted (see "Long queries"). Reranking changes no spelling.
+- The spellings that are stored change no candidate's credit, nor which memory a pick joins or discards.
+
+**Erasing, forgetting and undoing**
+- Erasing removes and counts exactly the memories that the same selection lists, and removes the leaders that match. The other memories and leaders stay, in their order.
 - After an item is forgotten, no memory or lead names it, and only your score for it counts. Every other item keeps its credit and its leads.
-- If you show at most `limit` lists, pick from any of them and then forget an item, the memories are just as if it had never been picked. The leaders may not be (see "Limits").
-- Listing returns just the memories that the selection matches, heaviest first, each with the weight that a ranking at its own query and context counts, rounded down.
-- After a pick, the history gives its query just as it was typed, if that's at most 500 characters, both as it's typed and as it's counted. It's the memory that the pick joined or made that gets the spelling, and reranking changes none.
-- Memories that differ only in spelling give every candidate the same credit. They still differ only in spelling after they record the same pick, however it's spelled.
-- Erasing removes and counts exactly those memories, and removes the leaders that match. The other memories and leaders stay, in their order. After it, or after forgetting or undoing, nothing is kept for undo, and then `undo` changes nothing.
-- If you pick, show any lists and undo, the memories are exactly as they were, with their spellings and in their order, and so is the leader at the pick's query and context. The item is left with no lead that it didn't have before.
+- Start from `Picks.new`, show at most `limit` lists, and pick at most once from each. If you then forget an item, the memories are just as if it had never been picked. The leaders may differ (see "Limits").
+- If you pick, show any lists and undo, the memories are exactly as they were, with their spellings and in their order. So is the leader at the pick's query and context, and the item is left with no lead that it didn't have before.
 - If you rerank, pick, show any lists and undo, the same query, context, candidates and moment give the list that you picked from, even when the memory is full.
+- After erasing, forgetting or undoing, nothing is kept for undo, and `undo` changes nothing until the next pick.
+
+**Settings and sizes**
+- Your settings are kept as you gave them, and are the ones that these rules use.
 - There are never more memories than the limit, or more leaders.
-- No memory or leader keeps more than 500 characters of a query, whether it was typed or loaded. A kept query isn't cut unless it's over that. A spelling has at most 500 code points, and a pick's spelling, once case, outer whitespace and the encoding of accents are set aside, is the kept query or a start of it.
-- From one reranking to the next of the same query and context, with nothing done between them, the leader stays first if it's still a candidate and nothing beats it by more than the margin. Otherwise the best candidate comes first.
-- A pick changes no leader, and nor does an empty list. Reranking keeps the leaders of other queries and contexts, except that if those fill the limit, the one that was shown longest ago is dropped.
+- No kept query or spelling is over 500 code points, even after loading, and a pick's spelling holds nothing that was cut from its query.
+- A query that you pass in isn't cut unless it counts as over 500 characters. For one that's loaded, that's only tested.
 - Nothing overflows or is indexed out of range.
 
-The laws that span several calls are in proved.stet. The proofs take "the same query" from the code, and assume that Stet's libraries do what they claim.
+The laws that span several calls are in proved.stet. The proofs take "the same query" from the code, so it's only tested that "FI" and "fi" are one query. They assume that Stet's libraries do what they claim.
 
 ## What's only tested
 - Which queries count as the same, which characters of a long one are kept, and the exact shares for a prefix or another context.
