@@ -1,8 +1,12 @@
 // Short ways to write moments, lists and memories.
 import bytes
+import codec
 import remembered_picks { Candidate, Picks, Selection }
 
 pub fn day(n: Int) -> Moment { Moment.from_seconds(1_800_000_000) + 24h * n }
+
+// Day 0 is 7 January 2027, and a half-life begins at midnight on day 7.
+pub fn noon(on_day: Int = 0) -> Moment { Moment.from_seconds(1_799_323_200) + 24h * on_day }
 
 // Each memory is written as "item/query/context weight".
 pub fn listed(picks: Picks, selection: Selection = Selection {}, on_day: Int = 0) -> Text {
@@ -10,9 +14,15 @@ pub fn listed(picks: Picks, selection: Selection = Selection {}, on_day: Int = 0
   entries.map(entry => "{entry.item}/{entry.query}/{entry.context} {entry.weight}").join(", ")
 }
 
-pub fn shown(edit picks: Picks, query: Str, pairs: [(Str, Int)], context: Str = "") -> Text {
+pub fn shown(
+  edit picks: Picks,
+  query: Str,
+  pairs: [(Str, Int)],
+  context: Str = "",
+  now: Moment = day(0),
+) -> Text {
   candidates = pairs.map(((id, score)) => Candidate { id, score })
-  picks.rerank(query, candidates, context, day(0)).map(candidate => candidate.id).join(" ")
+  picks.rerank(query, candidates, context, now).map(candidate => candidate.id).join(" ")
 }
 
 // Makes an item the leader, by showing it alone.
@@ -21,3 +31,7 @@ pub fn lead(edit picks: Picks, query: Str, item: Str, context: Str = "") {
 }
 
 pub fn is_saved(picks: Picks, text: Str) -> Bool { bytes.encode(picks).contains(text) }
+
+pub fn load(saved: [u8]) -> Picks { bytes.try_decode<Picks>(saved) else panic("it should load") }
+
+pub fn load_hex(hex: Str) -> Picks { load(codec.from_hex(hex) else panic("it's hex")) }

@@ -1,12 +1,8 @@
 // Each memory gives its query as it was typed for its last pick.
 import bytes
-import codec
 import remembered_picks { Picks, Selection, Settings }
 import unicode
-import ./helpers { is_saved, shown }
-
-// This is on 7 January 2027.
-fn noon() -> Moment { Moment.from_seconds(1_799_323_200) }
+import ./helpers { is_saved, load, load_hex, noon, shown }
 
 fn picked_at(queries: [Str], limit: Int = 1000) -> Picks {
   var picks = Picks.new(Settings { limit })
@@ -19,8 +15,6 @@ fn Picks.history(self) -> Text {
   entries = @list(Selection {}, noon())
   entries.map(entry => "{entry.item}/{entry.query}/{entry.typed} {entry.weight}").join(", ")
 }
-
-fn load(saved: [u8]) -> Picks { bytes.try_decode<Picks>(saved) else panic("it should load") }
 
 test "a query is listed with its capitals and its outer spaces" {
   var picks = picked_at([" README "])
@@ -106,7 +100,6 @@ test "a huge paste that's picked saves no more than its first 500 characters do"
 }
 
 // The version before spellings wrote each of these saves.
-fn load_hex(hex: Str) -> Picks { load(codec.from_hex(hex) else panic("it's hex")) }
 
 // It had picked at "FI" twice.
 test "an earlier save's memory is spelled as its kept query, until it's picked again" {

@@ -2,9 +2,7 @@
 import bytes
 import codec
 import remembered_picks { Picks, Selection, Settings }
-import ./helpers { day, is_saved, lead, listed, shown }
-
-fn load(saved: [u8]) -> Picks { bytes.try_decode<Picks>(saved) else panic("it should load") }
+import ./helpers { day, is_saved, lead, listed, load, shown }
 
 test "undo takes back a pick and the leads that it won, even after a save" {
   pairs = [("a", 50), ("c", 55), ("b", 45)]
