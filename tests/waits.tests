@@ -1,0 +1,111 @@
+// A leader that's behind keeps its place for a half-life.
+import bytes
+import remembered_picks { Picks, Settings }
+import ./helpers { load, load_hex, noon, shown }
+
+// Returns picks in which b leads at "fi".
+fn led_by_b(settings: Settings = Settings {}) -> Picks {
+  var picks = Picks.new(settings)
+  expect shown(edit picks, "fi", [("b", 82)], now: noon(0)) == "b"
+  picks
+}
+
+// Shows a list in which b is behind, but within the margin.
+fn Picks.close_list(edit self, now: Moment) -> Text {
+  shown(edit self, "fi", [("a", 90), ("b", 82)], now: now)
+}
+
+test "a third result that's picked once a week comes first after five weeks" {
+  var picks = Picks.new()
+  for on_day in 0..=77 by 7 {
+    expected = if on_day == 0 { "a c b" } else if on_day <= 28 { "a b c" } else { "b a c" }
+    expect shown(edit picks, "fi", [("a", 90), ("c", 78), ("b", 65)], now: noon(on_day)) == expected
+    picks.pick("fi", "b", "", noon(on_day))
+  }
+}
+
+test "a leader gives way after a whole half-life behind, and the new one has no wait" {
+  var picks = led_by_b()
+  expect picks.close_list(noon(1)) == "b a"
+  picks = load(bytes.encode(picks))
+  expect picks.close_list(noon(15) - 1ms) == "b a"
+  expect picks.close_list(noon(15)) == "a b"
+  expect shown(edit picks, "fi", [("a", 90), ("b", 95)], now: noon(15)) == "a b"
+}
+
+test "a tie ends the wait, even one that's over" {
+  tied_on = each(10, 15)
+  var picks = led_by_b()
+  expect picks.close_list(noon(1)) == "b a"
+  expect shown(edit picks, "fi", [("a", 82), ("b", 82)], now: noon(tied_on)) == "b a"
+  expect picks.close_list(noon(15)) == "b a"
+  expect picks.close_list(noon(29)) == "a b"
+}
+
+test "an empty list, or one at another query or context, leaves the wait as it is" {
+  var picks = led_by_b()
+  expect picks.close_list(noon(1)) == "b a"
+  expect shown(edit picks, "fi", [], now: noon(2)) == ""
+  expect shown(edit picks, "f", [("b", 82)], now: noon(2)) == "b"
+  expect shown(edit picks, "fi", [("b", 82)], context: "ed", now: noon(2)) == "b"
+  expect picks.close_list(noon(15)) == "a b"
+}
+
+test "a leader isn't behind another candidate with its own id" {
+  var picks = led_by_b()
+  expect shown(edit picks, "fi", [("b", 82), ("a", 90), ("b", 91)], now: noon(1)) == "b a b"
+  expect picks.close_list(noon(15)) == "b a"
+}
+
+test "undo restores the wait with its leader, even after a save" {
+  var picks = led_by_b()
+  expect picks.close_list(noon(1)) == "b a"
+  picks.pick("fi", "b", "", noon(2))
+  expect picks.close_list(noon(2)) == "b a"
+  picks = load(bytes.encode(picks))
+  expect picks.undo()
+  expect picks.close_list(noon(15)) == "a b"
+}
+
+test "a list that's dated before the start of the wait moves it back" {
+  var picks = led_by_b()
+  expect picks.close_list(noon(1000)) == "b a"
+  expect picks.close_list(noon(1)) == "b a"
+  expect picks.close_list(noon(15)) == "a b"
+}
+
+test "the wait is the caller's half-life, rounded down to whole milliseconds" {
+  var picks = led_by_b(Settings { half_life: 2999us })
+  start = noon(1) + 900us
+  expect picks.close_list(start) == "b a"
+  expect picks.close_list(start + 1999us) == "b a"
+  expect picks.close_list(start + 2ms) == "a b"
+}
+
+// The version before waits wrote each of these saves. It had shown b alone, and then the close list
+// on day 1. Here it had then picked c at "go".
+test "an earlier save's leader has no wait yet" {
+  var picks = load_hex(
+    "867d03c684d99adfa0ebba93f20a1d0040c7a119018531389c6f2073dd96deace060c0c35d822d8dfb9c42676f"
+      + "4041631482e158eeeba10481421971dd96deace08319cecdde67fc1a00b41919cf05e0822d8dfb9c42676f40"
+      + "416319e80382e158eeeba102dd96deac822d8dfb9c42666940416219e803"
+  )
+
+  expect picks.undo() and picks.memory_count() == 0
+  expect picks.close_list(noon(100)) == "b a"
+  expect picks.close_list(noon(114)) == "a b"
+}
+
+// It had then picked b at "fi".
+test "nor has the leader that an earlier save kept for undo" {
+  var picks = load_hex(
+    "867d03c684d99adfa0ebba93f20a1d0040c7a119018531389c6f2073dd96deac416260c0c35d822d8dfb9c4266"
+      + "694041621482e158eeeba10481421971dd96deace08319cecdde67fc1a00b41919cf05e0822d8dfb9c426669"
+      + "40416219e80382e158eeeba102dd96deac822d8dfb9c42666940416219e803"
+  )
+
+  expect shown(edit picks, "fi", [("a", 90)], now: noon(1)) == "a"
+  expect picks.undo() and picks.memory_count() == 0
+  expect picks.close_list(noon(100)) == "b a"
+  expect picks.close_list(noon(114)) == "a b"
+}
