@@ -271,6 +271,42 @@ pub fn rerank_twice(
   (before, after)
 }
 
+// Some candidates, and when they were shown.
+pub data Offer { candidates: List<Candidate>, at: Moment } where not candidates.is_empty()
+
+// Shows one list after another at a query and context, and returns what came first in each.
+pub fn rerank_repeatedly(
+  edit picks: Picks,
+  query: Str,
+  context: Str,
+  offers: [Offer],
+) -> List<Candidate> {
+  spec prompt = Prompt.of(query, context)
+  spec start = old picks
+  claim result.size == offers.size
+
+  // Nothing stays first through a half-life of lists in which it's behind.
+  claim if are_all_behind(start, prompt, offers, result) {
+    every later in 0..offers.size {
+      every earlier in 0..later { not is_half_life_on(start, offers[earlier].at, offers[later].at) }
+    }
+  }
+
+  var firsts = List<Candidate>()
+  for offer in offers { firsts.push(picks.rerank(query, offer.candidates, context, offer.at)[0]) }
+  firsts
+}
+
+spec fn are_all_behind(picks: Picks, prompt: Prompt, offers: [Offer], firsts: [Candidate]) -> Bool {
+  firsts.size <= offers.size and every index, first in firsts {
+    not is_within(picks, prompt, offers[index].at, first, offers[index].candidates, 0)
+  }
+}
+
+spec fn is_half_life_on(picks: Picks, earlier: Moment, later: Moment) -> Bool {
+  later.micros() - earlier.micros() >= 1000 * picks.settings().half_life.ms()
+}
+
 // A standing is in 1024ths of a point.
 spec fn is_within(
   picks: Picks,

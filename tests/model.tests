@@ -59,6 +59,7 @@ data Before {
   item: Item,
   habits: List<Habit>,
   leader: Item?,
+  behind_since: Int?,
   held: List<(Prompt, Item)>,
 }
 
@@ -71,6 +72,8 @@ type Model {
   pick_count: Int = 0,
   habits: List<Habit> = [],
   leaders: List<(Prompt, Item)> = [],
+  // When each leader's wait began. One at a prompt that has no leader means nothing.
+  waits: Map<Prompt, Int> = Map(),
   before: Before? = none,
 }
 
@@ -110,7 +113,8 @@ fn Model.end_period(self, habit: Habit) -> Int {
 fn Model.pick(edit self, prompt: Prompt, whole: Str, item: Item) {
   typed = if whole.size <= 500 { whole } else { whole.trim().first_bytes(500) }
   leader = @leaders.first_where(lead => lead.0 == prompt).map(lead => lead.1)
-  @before = Before { prompt, item, habits: @habits, leader, held: @leaders }
+  behind_since = @waits.get(prompt)
+  @before = Before { prompt, item, habits: @habits, leader, behind_since, held: @leaders }
   @pick_count += 1
   same = @habits.find_where(habit => {
     habit.prompt == prompt and habit.item == item and @periods_since(habit.times[0]) <= 16
@@ -149,10 +153,14 @@ fn Model.rerank(edit self, prompt: Prompt, entries: [(Item, Score)]) -> List<(It
   var ranked = entries.sorted_by(entry => -@total(prompt, entry))
   if ranked.is_empty() { return ranked }
 
-  if ranked.find_where(entry => @leaders.has((prompt, entry.0))) is some(at)
-      and @total(prompt, ranked[0]) - @total(prompt, ranked[at]) <= @lead_margin * 1024 {
-    leader = ranked.remove(at)
-    ranked.insert(0, leader)
+  since = @waits.swap_remove(prompt) else @now
+  if ranked.find_where(entry => @leaders.has((prompt, entry.0))) is some(at) {
+    gap = @total(prompt, ranked[0]) - @total(prompt, ranked[at])
+    if gap == 0 or (gap <= @lead_margin * 1024 and @now < since + @half_life) {
+      leader = ranked.remove(at)
+      ranked.insert(0, leader)
+      if gap > 0 { @waits[prompt] = min(since, @now) }
+    }
   }
 
   others = @leaders.filter(leader => leader.0 != prompt)
@@ -168,6 +176,7 @@ fn Model.undo(edit self) -> Bool {
   @leaders.retain(lead => lead.0 != before.prompt)
   @leaders.retain(lead => lead.1 != before.item or before.held.has(lead))
   if before.leader is some(leader) { _ = @rerank(before.prompt, [(leader, 0)]) }
+  if before.behind_since is some(since) { @waits[before.prompt] = since }
   true
 }
 
@@ -255,6 +264,31 @@ test "it ranks just as the model does" (
     var picks = Picks.new(settings)
     var model = Model { limit, half_life, pick_points, lead_margin, now: start }
     compare(edit picks, edit model, steps, stem)
+  }
+}
+
+// Scores and dates are close together, so that leaders are often behind, and waits just run out.
+type CloseScore = Int where 0 <= it <= 3
+type CloseMs = Int where -6 <= it <= 6
+
+test "whatever the clock does, a leader waits just as in the model" (
+  half_life: SmallLimit,
+  lead_margin: CloseScore,
+  lists: List<(CloseMs, [CloseScore; 3], Bool)>,
+) {
+  var picks = Picks.new(Settings { half_life: Duration.from_ms(half_life), lead_margin })
+  var model = Model { limit: 1000, half_life, pick_points: 20, lead_margin, now: 0 }
+  place = Place { query: :fi, context: :editor }
+  for (now, scores, should_pick_and_undo) in lists {
+    model.now = now
+    entries: List<(Item, Score)> = [(:a, scores[0]), (:b, scores[1]), (:c, scores[2])]
+    rerank = Step.rerank(place, :plain, entries)
+    compare(edit picks, edit model, [rerank], "")
+    if should_pick_and_undo {
+      compare(edit picks, edit model, [:pick(place, :plain, :b), rerank], "")
+      picks = bytes.try_decode<Picks>(bytes.encode(picks)) else panic("it should load")
+      expect picks.undo() and model.undo()
+    }
   }
 }
 
