@@ -8,8 +8,8 @@
 2. Picking an item never moves it down the list for that query and context, even when the memory is full.
 3. Once I forget an item, it's ranked like one that I never picked, and nothing else is forgotten.
 4. There are never more memories than the limit.
-5. The top result doesn't change until another has clearly overtaken it, and then it does. Forgetting, erasing and undoing can change it too.
-6. What I keep picking rises, as long as its memory isn't the weakest when a place is needed, and what I stop picking fades.
+5. The top result doesn't change until it's clearly overtaken, by more than the margin or for a half-life, and then it does. Forgetting, erasing and undoing can change it too.
+6. What I keep picking rises, as long as its memory isn't the weakest when a place is needed, and what I stop picking fades. Rare picks level off.
 7. However much I type or paste, no memory or leader keeps more than 500 characters of it. That goes for a memory's spelling too.
 8. If I rerank, pick and undo, I get back the list that I picked from, for the same query, context, candidates and moment. That's so whatever was shown between the pick and the undo, even when the memory is full.
 9. Erasing removes exactly the memories that the same selection lists.
@@ -20,9 +20,9 @@
 They all hold for long queries too, and after an earlier save is loaded. "Limits" in README.md says where they stop.
 
 ## Other rules
-- A lead doesn't fade. A leader whose picks have faded stays first for as long as it's within the margin of the best candidate.
+- Only a list can start or end a leader's wait. So one that's behind after years with no list still gets its half-life, and forgetting or erasing the item that it was behind doesn't end its wait.
 - A leader that's missing from a list loses the lead to that list's first candidate. An empty list changes nothing.
-- Candidates that tie keep the caller's order. Those that share an id all come back, and each gets that id's credit.
+- Candidates that tie keep the caller's order. Those that share an id all come back, and each gets that id's credit. A leader is behind only if the best of those with its id is.
 - Queries are compared without regard to case, outer whitespace or how an accent is encoded. An accent counts as a character of its own, in Unicode's order, so "viê" isn't a prefix of "việt". Case follows Unicode's default rules, which don't pair Turkish I with ı. Ids and contexts are compared exactly.
 - A spelling is kept whole unless its query was cut, or it's over 500 code points with its outer whitespace. Then it loses that whitespace, and ends at the last whole code point that the kept query covers. So 300 É's are shown as 250, and 600 spaces before "FI" as "FI".
 - Shares are rounded down to thousandths, so a query of 500 characters and the empty query share nothing.

@@ -1,5 +1,5 @@
 # Remembered Picks
-A Stet package that reranks a picker's candidates from what its user chose after typing similar queries. Someone who types "fi" in a command palette and keeps choosing the third result will see it rise to the top, and sink again if they stop, though a leader stays first while it's within the margin (`lead_margin`) of the best candidate.
+A Stet package that reranks a picker's candidates from what its user chose after typing similar queries. Someone who types "fi" in a command palette and keeps choosing the third result will see it rise to the top, and sink again if they stop. A leader stays first until it's beaten by more than a margin, or has been behind for a half-life. Rare picks level off, so they may never close a wide gap.
 
 Add it to your program with `stet add DIR local/remembered_picks`, where DIR is this folder.
 
@@ -31,7 +31,7 @@ demo/main.stet follows a palette as a habit forms and is replaced.
 
 To keep the picks between runs, `import bytes`, save `bytes.encode(picks)`, and load it with `bytes.try_decode<Picks>(saved)`. The bytes include the settings and the queries that were typed. The package reads no clock and no files.
 
-Saves from earlier versions still load, though those versions can't read this one's. Their last pick can be undone if it could before, and each of their memories gives its kept query as `typed` until it's picked again. If your program has run `stet accept`, run it again, since a save now has spellings. An earlier save's queries are cut to 500 characters as they load. Every memory stays, with its picks, and if several leaders then have the same query and context, the one that was shown last stays. If your program ran `stet accept` with a version that kept whole queries, `stet check` will ask you to confirm this. Give one `stet accept` the three `:same` words and the two `=` words that it prints, and not `:lost`.
+Saves from earlier versions still load, though those versions can't read this one's. Their last pick can be undone if it could before, their leaders have no wait yet, and a memory that has no spelling gives its kept query as `typed` until it's picked again. If your program has run `stet accept`, run it again, with the `:same` word that `stet check` prints for `Leaders`, since a save now has waits. An earlier save's queries are cut to 500 characters as they load. Every memory stays, with its picks, and if several leaders then have the same query and context, the one that was shown last stays. If your program ran `stet accept` with a version that kept whole queries, `stet check` will ask you to confirm this. Give one `stet accept` the three `:same` words and the two `=` words that it prints, and not `:lost`.
 
 ## Seeing, erasing and undoing
 ```stet
@@ -78,8 +78,8 @@ Show `typed`, which is the text that you reported with the pick, such as " Stra√
 
 **Undo.** Only the last pick can be undone, and only once. Any `forget` or `erase` ends the chance, even one that matches nothing. Reranking, listing, saving and loading don't.
 - The memories become just what they were before the pick, with their spellings. A spelling that it replaced, or a memory that it discarded or took over, stays in the save until the chance ends, and isn't counted, listed or used in ranking meanwhile.
-- At the pick's query and context, the leader is again what it was, or none, and counts as just shown.
-- Elsewhere, the item loses each lead that it hasn't held without a break since before the pick. Other leaders stay, as the limit allows.
+- At the pick's query and context, the leader is again what it was, or none. It has the wait that it had, and counts as just shown.
+- Elsewhere, the item loses each lead that it hasn't held without a break since before the pick. Other leaders stay, with their waits, as the limit allows.
 
 ## Settings
 Pass any of these, as in `Picks.new(Settings { limit: 200 })`. Scores are whole numbers, and higher is better. The defaults suit scores from 0 to about 100, so scale the last two to match yours.
@@ -87,24 +87,25 @@ Pass any of these, as in `Picks.new(Settings { limit: 200 })`. Scores are whole 
 | Setting | Default | What it is |
 |-|-|-|
 | `limit` | 1000 | The most memories to keep. Each counts the picks of one item, for one query and context. |
-| `half_life` | 14 days | How long a pick takes to lose half its weight, rounded down to whole milliseconds. |
+| `half_life` | 14 days | How long a pick takes to lose half its weight, and how long a leader can be behind, rounded down to whole milliseconds. |
 | `pick_points` | 20 | What one fresh pick adds to a score. |
-| `lead_margin` | 10 | A challenger has to beat the leader by more than this. |
+| `lead_margin` | 10 | A challenger that beats the leader by more than this takes the lead at once. |
 
 ## How it ranks
 - **Frequency.** A candidate gains `pick_points` times the square root of its picks, so four picks are worth twice as much as one.
-- **Recency.** Each pick counts half as much after every half-life.
+- **Recency.** Each pick counts half as much after every half-life, so a steady habit levels off. By the time of its next pick, a weekly one is worth about 31 points with the default settings, and one of every 28 days about 12.
 - **Related queries.** If one query is a prefix of the other, a pick counts for (shorter length + 1) / (longer length + 1), halved. So a pick at "file" is worth 0.3 of one at "fi", and 0.1 at the empty query. Case doesn't matter.
 - **Context.** A pick from another context counts for a quarter.
-- **The leader.** What came first for a query and context stays first until it's beaten by more than `lead_margin`. Leaders are kept apart from the memories, for the `limit` queries and contexts that were shown most recently.
+- **The leader.** What came first for a query and context stays first until it's beaten by more than `lead_margin`, or its wait is over. Leaders are kept apart from the memories, for the `limit` queries and contexts that were shown most recently.
+- **The wait.** A leader is behind in a list if another candidate's score and credit come to more than its own. A tie isn't behind. Its wait starts at the first such list, moves back to any that's dated earlier, and ends at a list in which it isn't behind. If it's still behind in a list that's dated a half-life or more after the start, the best candidate comes first, with no wait of its own.
 - **When it's full.** A new memory replaces the one that now weighs least. If that one counted for the same item at this query, the new one takes over its picks, but not its spelling.
 - **Long queries.** Only the first 500 characters of a query count, and nothing after them is kept or saved. They're counted once case and outer whitespace are set aside, with an accent as a character of its own, and whitespace that the cut leaves at the end is dropped. Queries that are then equal are the same query. If a query is cut, or is over 500 code points as it's typed, its `typed` loses its outer whitespace and has just the start that counts. Ids and contexts are kept whole.
 
 Picking, reranking, listing and erasing each scan all the memories. In bench/main.stet, with 1,000 memories, a pick takes about 0.01 ms, and reranking takes 0.06 ms for 100 candidates or 1.4 ms for 10,000.
 
 ## Limits
-- **Forgetting.** It doesn't bring back a memory that was discarded to make room for the item. Nor does it hand the lead back to a leader that the item overtook, or take it from one that followed.
-- **Undoing.** It only hands the lead back at the pick's own query and context. A leader that was overtaken or dropped elsewhere doesn't return.
+- **Forgetting.** It doesn't bring back a memory that was discarded to make room for the item. Nor does it hand the lead back to a leader that the item overtook, or take it from one that followed. Another leader's wait goes on, even if the item's picks began it, until a list in which that leader isn't behind.
+- **Undoing.** It only hands the lead back at the pick's own query and context. A leader that was overtaken or dropped elsewhere doesn't return, and a wait that the pick began or ended elsewhere isn't put back.
 - **"A pick never lowers its item."** That compares the list that was picked from with the next one, for the same moment. When the memory is full, a list that was never shown doesn't count: a pick can discard a challenger's memory, and the leader that it would have beaten then stays above the item.
 - **A clock that's ahead.** A memory with picks in two or more future half-lives may hold the most weight that it ever had, until just one of them is still to come. So two picks that are dated months ahead can bring back a habit that had faded.
 - **Late picks.** When one has to be discarded, memories are weighed as of the pick's date, even if it's reported late. So a pick that's several half-lives late can discard today's habit and keep an old one-off.
@@ -113,8 +114,9 @@ Picking, reranking, listing and erasing each scan all the memories. In bench/mai
 ## What's proved
 **Reranking**
 - It returns exactly the candidates supplied.
-- If you rerank twice in a row at the same query and context, the leader stays first if it's still a candidate and nothing beats it by more than the margin. Otherwise the best candidate comes first.
-- It keeps the leaders of other queries and contexts, except that if those fill the limit, the one that was shown longest ago is dropped. An empty list changes no leader, and nor does a pick.
+- If you rerank twice in a row at the same query and context, the leader stays first if it's still a candidate and nothing beats it by more than the margin, or by anything once its wait is over. Otherwise the best candidate comes first.
+- Each list starts, keeps, moves back or ends the wait as "The wait" says. So in a run of lists at one query and context, nothing stays first through a half-life in which it's behind.
+- It keeps the leaders of other queries and contexts, with their waits, except that if those fill the limit, the one that was shown longest ago is dropped. An empty list changes no leader, and nor does a pick.
 - A memory counts in full for its own query and context, at most half for any other, and not at all where neither query is a prefix of the other.
 - A memory that isn't dated in the future loses half its weight in one half-life, to within rounding.
 
@@ -133,9 +135,9 @@ Picking, reranking, listing and erasing each scan all the memories. In bench/mai
 
 **Erasing, forgetting and undoing**
 - Erasing removes and counts exactly the memories that the same selection lists, and removes the leaders that match. The other memories and leaders stay, in their order.
-- After an item is forgotten, no memory or lead names it, and only your score for it counts. Every other item keeps its credit and its leads.
+- After an item is forgotten, no memory or lead names it, and only your score for it counts. Every other item keeps its credit, its leads and their waits.
 - Start from `Picks.new`, show at most `limit` lists, and pick at most once from each. If you then forget an item, the memories are just as if it had never been picked. The leaders may differ (see "Limits").
-- If you pick, show any lists and undo, the memories are exactly as they were, with their spellings and in their order. So is the leader at the pick's query and context, and the item is left with no lead that it didn't have before.
+- If you pick, show any lists and undo, the memories are exactly as they were, with their spellings and in their order. So is the leader at the pick's query and context, with its wait, and the item is left with no lead that it didn't have before.
 - If you rerank, pick, show any lists and undo, the same query, context, candidates and moment give the list that you picked from, even when the memory is full.
 - After erasing, forgetting or undoing, nothing is kept for undo, and `undo` changes nothing until the next pick.
 
@@ -156,9 +158,9 @@ The laws that span several calls are in proved.stet. The proofs take "the same q
 - That a pick into a full memory adds no more than itself and the picks that it takes over.
 - The order of listed memories that weigh the same, and that a listed query selects its own memory.
 - That undo keeps an unbroken lead and other items' leads, takes one that was lost and won back, and counts the old leader as just shown.
-- That spellings last and an undo works after saving and loading, and that what's erased is gone from the bytes.
+- That spellings and waits last and an undo works after saving and loading, and that what's erased is gone from the bytes.
 - The default settings, and saving and loading. Of loading, one step is proved: it leaves one leader for each query and context, the one that was shown last.
 
-tests/model.tests compares generated sessions with a plain model, with generated settings and a clock that moves forward. It does so for short and long queries, spelled in several ways, with listing, erasing and undoing, and after loading a generated earlier save. Clocks that go back are tested against the rules there, and against upper and lower bounds in fading.tests.
+tests/model.tests compares generated sessions with a plain model, with generated settings and a clock that moves forward. It does so for short and long queries, spelled in several ways, with listing, erasing and undoing, and after loading a generated earlier save. Waits are compared with a clock that jumps both ways too. Otherwise, clocks that go back are tested against the rules there, and against upper and lower bounds in fading.tests.
 
 The ranges of the settings, and the limits and ranges in bytes that are loaded, are checked at run time.

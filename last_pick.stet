@@ -1,6 +1,6 @@
 // Keeps what it takes to undo the pick that was reported last.
 import bytes { Bytes }
-import ./leaders { Leaders }
+import ./leaders { Leader, Leaders }
 import ./memories { Change }
 import ./prompts { Prompt }
 
@@ -8,8 +8,9 @@ pub type LastPick {
   pub readonly item: Text,
   pub readonly prompt: Prompt,
   pub readonly change: Change,
-  // The leader at its prompt, just before the pick.
+  // The leader at its prompt just before the pick, and the start of that leader's wait.
   pub readonly leader: Text?,
+  pub readonly behind_since: Moment? = none,
   // Where the item leads now, but hasn't led without a break since before the pick.
   pub readonly new_leads: Set<Prompt>,
 }
@@ -23,7 +24,14 @@ pub fn LastPick.new(
   leaders: Leaders,
 ) -> LastPick {
   leader = leaders.get(prompt)
-  LastPick { item, prompt, change, leader, new_leads: Set() }
+  LastPick {
+    item,
+    prompt,
+    change,
+    leader: leader?.item,
+    behind_since: leader?.behind_since,
+    new_leads: Set(),
+  }
 }
 
 // Call this whenever an item comes first where it wasn't the leader.
@@ -35,10 +43,10 @@ pub fn LastPick.note_new_leader(edit self, prompt: Prompt, item: Str) {
 pub fn LastPick.note_dropped_leader(edit self, prompt: Prompt) { @new_leads.swap_remove(prompt) }
 
 pub fn LastPick.restore_leaders(self, edit leaders: Leaders) {
-  claim leaders.get(@prompt) == @leader and leaders.limit == old leaders.limit
+  claim leaders.get(@prompt) == @old_leader() and leaders.limit == old leaders.limit
   claim every lead in leaders.all {
     if lead.prompt == @prompt {
-      lead.item == @leader
+      lead == @old_leader()
     } else {
       (old leaders.all).has(lead) and not @new_leads.has(lead.prompt)
     }
@@ -46,9 +54,13 @@ pub fn LastPick.restore_leaders(self, edit leaders: Leaders) {
 
   // These go first, since that can make room.
   leaders.remove_at(@new_leads)
-  if @leader is some(leader) {
-    _ = leaders.set(@prompt, leader)
+  if @old_leader() is some(leader) {
+    _ = leaders.set(leader)
   } else {
     leaders.remove_at(Set.of([@prompt]))
   }
+}
+
+fn LastPick.old_leader(self) -> Leader? {
+  Leader { prompt: @prompt, item: try @leader, behind_since: @behind_since }
 }

@@ -1,10 +1,16 @@
 // Remembers which item was shown first at each of the prompts that were shown most recently.
 import bytes { Bytes }
+import ./fading { HalfLife }
 import ./memories { Limit }
 import ./prompts { Prompt }
 import ./selections { Matcher }
 
-pub data Leader { prompt: Prompt, item: Text }
+// `behind_since` is the start of its wait. It's none unless it was behind in the last list.
+pub data Leader { prompt: Prompt, item: Text, behind_since: Moment? = none }
+
+pub fn Leader.is_wait_over(self, now: Moment, half_life: HalfLife) -> Bool {
+  @behind_since is some(start) and (now - start).ms() >= half_life.ms()
+}
 
 // The most recently shown is last.
 pub type Leaders { pub readonly limit: Limit, pub readonly all: List<Leader> }
@@ -56,25 +62,25 @@ fn last_at_each_prompt(all: [Leader]) -> List<Leader> {
 
 pub fn Leaders.new(limit: Limit) -> Leaders { Leaders { limit, all: [] } }
 
-pub fn Leaders.get(self, prompt: Prompt) -> Text? {
-  @all.first_where(leader => leader.prompt == prompt)?.item
+pub fn Leaders.get(self, prompt: Prompt) -> Leader? {
+  @all.first_where(leader => leader.prompt == prompt)
 }
 
 // Returns the prompt whose leader was dropped to make room, if one was.
-pub fn Leaders.set(edit self, prompt: Prompt, item: Str) -> Prompt? {
-  claim @get(prompt) == item
-  claim @keeps_others_of(old self, prompt)
+pub fn Leaders.set(edit self, shown: Leader) -> Prompt? {
+  claim @get(shown.prompt) == shown
+  claim @keeps_others_of(old self, shown.prompt)
   claim every leader in @all {
-    if leader.prompt == prompt { leader.item == item } else { (old @all).has(leader) }
+    if leader.prompt == shown.prompt { leader == shown } else { (old @all).has(leader) }
   }
 
   claim if (old self).are_distinct() {
     @are_distinct() and every leader in @all { leader.prompt != result }
   }
 
-  @all.retain(leader => leader.prompt != prompt)
+  @all.retain(leader => leader.prompt != shown.prompt)
   dropped: Prompt? = if @all.size == @limit { @all.remove(0).prompt } else { none }
-  @all.push(Leader { prompt, item })
+  @all.push(shown)
   dropped
 }
 
@@ -96,6 +102,10 @@ pub spec fn Leaders.keeps_others_of(self, before: Leaders, shown: Prompt) -> Boo
     and every other: Prompt {
       other == shown or (is_full and other == others[0].prompt) or @get(other) == before.get(other)
     }
+}
+
+pub spec fn Leaders.has_lead(self, prompt: Prompt, item: Str) -> Bool {
+  any leader in @all { leader.prompt == prompt and leader.item == item }
 }
 
 // Whether no prompt has two leaders. That's always so, but as a claim on the type it would count

@@ -45,6 +45,19 @@ pub fn ranked(
   shown
 }
 
+// Whether another item's total is more than this one's. A tie isn't behind.
+pub fn is_behind(candidates: [Candidate], totals: [Total], item: Str) -> Bool {
+  require candidates.size == totals.size
+  claim result == not can_hold_lead(candidates, totals, item, 0)
+
+  best = totals.max()
+  for index, total in totals {
+    if total == best and candidates[index].id == item { return false }
+  }
+
+  true
+}
+
 // Returns the index of the candidate that goes first. That's the leader, unless it's missing or
 // has been beaten by more than the margin.
 fn front(candidates: [Candidate], totals: [Total], leader: Text?, margin: Points) -> Int {
@@ -128,7 +141,7 @@ spec fn place_of(totals: [Total], first: Int, at: Int) -> Int {
 }
 
 // Whether one of the leader's entries is within the margin of every candidate.
-spec fn can_hold_lead(
+pub spec fn can_hold_lead(
   candidates: [Candidate],
   totals: [Total],
   leader: Text?,

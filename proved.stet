@@ -55,7 +55,8 @@ pub fn rerank_around_pick(
       to,
       start.leader(prompt),
       picked.leader(prompt),
-      start.lead_margin,
+      start.margin(prompt, now),
+      picked.margin(prompt, now),
       before,
       after,
       place,
@@ -121,7 +122,8 @@ pub fn rerank_without_and_with_pick(
       to,
       picks.leader(prompt),
       picked.leader(prompt),
-      picks.lead_margin,
+      picks.margin(prompt, now),
+      picked.margin(prompt, now),
       before,
       after,
       place,
@@ -248,22 +250,29 @@ pub fn rerank_twice(
 
   spec prompt = Prompt.of(query, context)
 
-  // The leader stays first if nothing beats it by more than the margin.
+  // The leader's wait is over if it was behind in the first list, and that list, or the start of a
+  // wait that it already had, is a half-life ago.
+  spec since = min((old picks).behind_since(prompt) else then, then)
+  spec is_wait_over = not is_within(old picks, prompt, then, result.0[0], first, 0)
+    and (old picks).is_half_life_on(since, now)
+  spec margin = if is_wait_over { 0 } else { (old picks).lead_margin }
+
+  // The leader stays first if nothing beats it by more than the margin, or by anything once its
+  // wait is over.
   claim every leader in second {
-    if leader.id == result.0[0].id
-        and is_within(picks, prompt, now, leader, second, picks.lead_margin) {
+    if leader.id == result.0[0].id and is_within(picks, prompt, now, leader, second, margin) {
       result.1[0].id == leader.id
     }
   }
 
-  // Whatever is first is within the margin of the best, and is the best if it has taken the lead.
+  // Whatever is first is within that margin of the best, and is the best if it has taken the lead.
   claim is_within(
     picks,
     prompt,
     now,
     result.1[0],
     second,
-    if result.1[0].id == result.0[0].id { picks.lead_margin } else { 0 },
+    if result.1[0].id == result.0[0].id { margin } else { 0 },
   )
 
   before = picks.rerank(query, first, context, then)
@@ -288,12 +297,32 @@ pub fn rerank_repeatedly(
   // Nothing stays first through a half-life of lists in which it's behind.
   claim if are_all_behind(start, prompt, offers, result) {
     every later in 0..offers.size {
-      every earlier in 0..later { not is_half_life_on(start, offers[earlier].at, offers[later].at) }
+      every earlier in 0..later {
+        not start.is_half_life_on(offers[earlier].at, offers[later].at)
+      }
     }
   }
 
+  // This shows the prover that the query can be folded, even if there are no lists.
+  _ = Prompt.of(query, context)
+
   var firsts = List<Candidate>()
-  for offer in offers { firsts.push(picks.rerank(query, offer.candidates, context, offer.at)[0]) }
+  for done, offer in offers {
+    invariant firsts.size == done
+    invariant picks.settings() == start.settings() and picks.remembered() == start.remembered()
+    invariant if are_all_behind(start, prompt, offers, firsts) {
+      every later in 0..done {
+        picks.behind_since(prompt) is some(since)
+          and since <= offers[later].at
+          and every earlier in 0..later {
+            not start.is_half_life_on(offers[earlier].at, offers[later].at)
+          }
+      }
+    }
+
+    firsts.push(picks.rerank(query, offer.candidates, context, offer.at)[0])
+  }
+
   firsts
 }
 
@@ -301,10 +330,6 @@ spec fn are_all_behind(picks: Picks, prompt: Prompt, offers: [Offer], firsts: [C
   firsts.size <= offers.size and every index, first in firsts {
     not is_within(picks, prompt, offers[index].at, first, offers[index].candidates, 0)
   }
-}
-
-spec fn is_half_life_on(picks: Picks, earlier: Moment, later: Moment) -> Bool {
-  later.micros() - earlier.micros() >= 1000 * picks.settings().half_life.ms()
 }
 
 // A standing is in 1024ths of a point.
@@ -334,7 +359,8 @@ pub fn forget(edit picks: Picks, item: Str) {
 
   claim every prompt: Prompt {
     picks.leader(prompt) != item
-      and ((old picks).leader(prompt) == item or picks.leader(prompt) == (old picks).leader(prompt))
+      and ((old picks).leader(prompt) == item
+        or picks.leads().get(prompt) == (old picks).leads().get(prompt))
   }
 
   picks.forget(item)
@@ -423,12 +449,12 @@ pub fn pick_and_undo(
   spec prompt = Prompt.of(query, context)
   claim result and picks.remembered() == (old picks).remembered()
   claim picks.settings() == (old picks).settings()
-  claim picks.leader(prompt) == (old picks).leader(prompt)
+  claim picks.leads().get(prompt) == (old picks).leads().get(prompt)
 
   // The item is left with no lead that it didn't have.
   spec had = (old picks).leads()
   claim if had.are_distinct() {
-    every lead in picks.leads().all { lead.item != item or had.all.has(lead) }
+    every lead in picks.leads().all { lead.item != item or had.has_lead(lead.prompt, item) }
   }
 
   picks.pick(query, item, context, at)
@@ -437,7 +463,7 @@ pub fn pick_and_undo(
     invariant picks.differs_only_in_leads(picked)
     invariant if had.are_distinct() {
       picks.leads().are_distinct() and every lead in picks.leads().all {
-        lead.item != item or picks.is_new_lead(lead.prompt) or had.all.has(lead)
+        lead.item != item or picks.is_new_lead(lead.prompt) or had.has_lead(lead.prompt, item)
       }
     }
 
@@ -475,7 +501,8 @@ pub fn rerank_around_undo(
       totals,
       start.leader(prompt),
       undone.leader(prompt),
-      start.lead_margin,
+      start.margin(prompt, now),
+      undone.margin(prompt, now),
       before,
       after,
     )

@@ -9,7 +9,7 @@ must only panic explicitly
 import bytes { Bytes }
 import ./fading { Time }
 import ./last_pick { LastPick }
-import ./leaders { Leaders }
+import ./leaders { Leader, Leaders }
 import ./memories { Memories }
 import ./ordering
 import ./prompts { Prompt }
@@ -39,11 +39,11 @@ pub data Settings {
   // The most memories to keep. Each counts the picks of one item, for one query and context. It's
   // also the most leaders to keep.
   limit: Limit = 1000,
-  // How long a pick takes to lose half its weight.
+  // How long a pick takes to lose half its weight, and how long a leader can be behind.
   half_life: HalfLife = 24h * 14,
   // What one fresh pick adds to an item's score. Four add twice as much, and nine three times.
   pick_points: Points = 20,
-  // A challenger has to beat the leader by more than this to take its place.
+  // A challenger has to beat the leader by more than this to take its place at once.
   lead_margin: Points = 10,
 }
 
@@ -116,7 +116,8 @@ pub fn Picks.pick(edit self, query: Str, item: Str, context: Str, at: Moment) {
 }
 
 // Returns the same candidates with the same scores, best first. The one that comes first is
-// remembered as the leader for this query and context, and stays first until it's clearly beaten.
+// remembered as the leader for this query and context, and stays first until it's beaten by more
+// than the margin, or has been behind for a half-life.
 pub fn Picks.rerank(
   edit self,
   query: Str,
@@ -134,12 +135,23 @@ pub fn Picks.rerank(
       and @leaders.keeps_others_of(old @leaders, Prompt.of(query, context))
   }
 
+  // A leader that's behind keeps the start of its wait, unless this list is earlier. Any other has
+  // no wait.
+  claim if not candidates.is_empty() {
+    @behind_since(Prompt.of(query, context))
+      == if (old self).is_behind(Prompt.of(query, context), candidates, now, result[0].id) {
+        min((old self).behind_since(Prompt.of(query, context)) else now, now)
+      } else {
+        none
+      }
+  }
+
   // Each lead that the last picked item gains here is noted, for undo to take away.
   claim every lead in @leaders.all {
     if (old @leaders).are_distinct()
         and lead.item == @last_pick?.item
         and not @is_new_lead(lead.prompt) {
-      (old @leaders.all).has(lead) and not (old self).is_new_lead(lead.prompt)
+      (old @leaders).has_lead(lead.prompt, lead.item) and not (old self).is_new_lead(lead.prompt)
     }
   }
 
@@ -147,11 +159,23 @@ pub fn Picks.rerank(
 
   prompt = Prompt.of(query, context)
   leader = @leaders.get(prompt)
-  ranked = ordering.ranked(candidates, @totals(prompt, candidates, now), leader, @lead_margin)
-  dropped = @leaders.set(prompt, ranked[0].id)
+  totals = @totals(prompt, candidates, now)
+  is_wait_over = leader is some(held) and held.is_wait_over(now, @half_life)
+  margin = if is_wait_over { 0 } else { @lead_margin }
+  ranked = ordering.ranked(candidates, totals, leader?.item, margin)
+
+  // A new leader is the best candidate, so it never inherits a wait.
+  first = ranked[0].id
+  behind_since: Moment? = if ordering.is_behind(candidates, totals, first) {
+    min(leader?.behind_since else now, now)
+  } else {
+    none
+  }
+
+  dropped = @leaders.set(Leader { prompt, item: first, behind_since })
   if edit @last_pick is some(last) {
     if dropped is some(other) { last.note_dropped_leader(other) }
-    if leader != ranked[0].id { last.note_new_leader(prompt, ranked[0].id) }
+    if leader?.item != first { last.note_new_leader(prompt, first) }
   }
 
   ranked
@@ -260,7 +284,31 @@ internal spec fn Picks.standings(
   candidates.map(candidate => @standing(candidate, prompt, now))
 }
 
-internal spec fn Picks.leader(self, prompt: Prompt) -> Text? { @leaders.get(prompt) }
+internal spec fn Picks.leader(self, prompt: Prompt) -> Text? { @leaders.get(prompt)?.item }
+
+internal spec fn Picks.behind_since(self, prompt: Prompt) -> Moment? {
+  @leaders.get(prompt)?.behind_since
+}
+
+internal spec fn Picks.is_half_life_on(self, earlier: Moment, later: Moment) -> Bool {
+  later.micros() - earlier.micros() >= 1000 * @half_life.ms()
+}
+
+// How far behind the leader can be and still come first. That's not at all once its wait is over.
+internal spec fn Picks.margin(self, prompt: Prompt, now: Moment) -> Points {
+  is_over = @behind_since(prompt) is some(start) and @is_half_life_on(start, now)
+  if is_over { 0 } else { @lead_margin }
+}
+
+internal spec fn Picks.is_behind(
+  self,
+  prompt: Prompt,
+  candidates: [Candidate],
+  now: Moment,
+  item: Text,
+) -> Bool {
+  not ordering.can_hold_lead(candidates, @standings(prompt, candidates, now), item, 0)
+}
 
 internal spec fn Picks.leads(self) -> Leaders { @leaders }
 
@@ -279,7 +327,7 @@ internal spec fn Picks.ranks(
     candidates,
     @standings(prompt, candidates, now),
     @leader(prompt),
-    @lead_margin,
+    @margin(prompt, now),
     shown,
   )
 }
@@ -293,4 +341,5 @@ internal spec fn Picks.differs_only_in_leads(self, other: Picks) -> Bool {
     and last.prompt == same.prompt
     and last.change == same.change
     and last.leader == same.leader
+    and last.behind_since == same.behind_since
 }

@@ -15,8 +15,8 @@ pub spec fn favors(item: Str, candidates: [Candidate], before: [Total], after: [
     }
 }
 
-// Whether the second of two rankings has the first one's front as its leader. Or it may have the
-// same leader as the first, if the other items' totals are the same too.
+// Whether the second of two rankings has the first one's front as its leader, and no less of a
+// margin. Or it may have the same leader and margin, if the other items' totals are the same too.
 spec fn follows(
   item: Str,
   candidates: [Candidate],
@@ -25,9 +25,11 @@ spec fn follows(
   leader: Text?,
   front_id: Text,
   next_leader: Text?,
+  margin: Int,
+  next_margin: Int,
 ) -> Bool {
-  next_leader == front_id
-    or (next_leader == leader and every at, candidate in candidates {
+  (next_leader == front_id and next_margin >= margin)
+    or (next_leader == leader and next_margin == margin and every at, candidate in candidates {
       candidate.id == item or after.get(at) == before.get(at)
     })
 }
@@ -41,14 +43,25 @@ proof fn nothing_overtakes(
   leader: Text?,
   next_leader: Text?,
   margin: Points,
+  next_margin: Points,
   first: Int,
   next_first: Int,
   at: Int,
 ) {
   require favors(item, candidates, before, after)
   require is_front(candidates, before, leader, margin, first)
-  require is_front(candidates, after, next_leader, margin, next_first)
-  require follows(item, candidates, before, after, leader, candidates[first].id, next_leader)
+  require is_front(candidates, after, next_leader, next_margin, next_first)
+  require follows(
+    item,
+    candidates,
+    before,
+    after,
+    leader,
+    candidates[first].id,
+    next_leader,
+    margin,
+    next_margin,
+  )
   require 0 <= at < candidates.size, candidates[at].id == item
   claim every other in 0..candidates.size {
     if precedes(after, next_first, other, at) { precedes(before, first, other, at) }
@@ -56,7 +69,7 @@ proof fn nothing_overtakes(
 
   // A favored leader keeps its lead, since it was within the margin and has only gained.
   prove if candidates[first].id == item and next_leader == item {
-    can_hold_lead(candidates, after, next_leader, margin)
+    can_hold_lead(candidates, after, next_leader, next_margin)
   }
 }
 
@@ -82,14 +95,25 @@ pub proof fn favored_item_never_sinks(
   leader: Text?,
   next_leader: Text?,
   margin: Points,
+  next_margin: Points,
   shown: [Candidate],
   next_shown: [Candidate],
   place: Int,
 ) {
   require favors(item, candidates, before, after), 0 <= place < shown.size, shown[place].id == item
   require is_ranking(candidates, before, leader, margin, shown)
-  require is_ranking(candidates, after, next_leader, margin, next_shown)
-  require follows(item, candidates, before, after, leader, shown[0].id, next_leader)
+  require is_ranking(candidates, after, next_leader, next_margin, next_shown)
+  require follows(
+    item,
+    candidates,
+    before,
+    after,
+    leader,
+    shown[0].id,
+    next_leader,
+    margin,
+    next_margin,
+  )
   claim next_shown.size == shown.size
     and any next_place in 0..=place { next_shown[next_place].id == item }
 
@@ -101,15 +125,16 @@ pub proof fn favored_item_never_sinks(
   prove is_front(candidates, before, leader, margin, first)
     and is_arranged(candidates, before, first, shown)
   spec next_first = indexes.find_where(
-    at => is_front(candidates, after, next_leader, margin, at)
+    at => is_front(candidates, after, next_leader, next_margin, at)
       and is_arranged(candidates, after, at, next_shown)
   ) else 0
-  prove is_front(candidates, after, next_leader, margin, next_first)
+  prove is_front(candidates, after, next_leader, next_margin, next_first)
     and is_arranged(candidates, after, next_first, next_shown)
   spec entry = indexes.find_where(at => place_of(before, first, at) == place) else 0
   prove 0 <= entry < candidates.size and place_of(before, first, entry) == place
   nothing_overtakes(
-    item, candidates, before, after, leader, next_leader, margin, first, next_first, entry,
+    item, candidates, before, after, leader, next_leader, margin, next_margin, first, next_first,
+    entry,
   )
   spec next_place = place_of(after, next_first, entry)
   prove next_place <= place
@@ -133,11 +158,12 @@ pub proof fn ranking_is_steady(
   leader: Text?,
   next_leader: Text?,
   margin: Int,
+  next_margin: Int,
   before: [Candidate],
   after: [Candidate],
 ) {
-  require margin >= 0, is_ranking(candidates, totals, leader, margin, before)
+  require 0 <= margin <= next_margin, is_ranking(candidates, totals, leader, margin, before)
   require before.size > 0, next_leader == before[0].id
-  require is_ranking(candidates, totals, next_leader, margin, after)
+  require is_ranking(candidates, totals, next_leader, next_margin, after)
   claim before == after
 }

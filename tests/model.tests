@@ -307,12 +307,14 @@ data NewSave is Bytes {
   pick_points: Int,
   lead_margin: Int,
   memories: NewMemories,
-  leaders: OldLeaders,
+  leaders: NewLeaders,
   last_pick: Int?,
 }
 
 data NewMemories { limit: Int, all: List<NewMemory> }
 data NewMemory { item: Text, prompt: OldPrompt, picks: OldCount, spelling: Text? }
+data NewLeaders { limit: Int, all: List<NewLeader> }
+data NewLeader { prompt: OldPrompt, item: Text, behind_since: Moment? }
 
 data OldMemories { limit: Int, all: List<OldMemory> }
 data OldMemory { item: Text, prompt: OldPrompt, picks: OldCount }
@@ -326,10 +328,11 @@ fn Place.whole(self, stem: Str) -> OldPrompt {
   OldPrompt { query: stem + @query.text, context: @context.name }
 }
 
-fn Model.saved_leaders(self) -> List<OldLeader> {
-  @leaders.map(((prompt, item)) => OldLeader {
+fn Model.saved_leaders(self) -> List<NewLeader> {
+  @leaders.map(((prompt, item)) => NewLeader {
     prompt: OldPrompt { query: prompt.query, context: prompt.context.name },
     item: item.name,
+    behind_since: @waits.get(prompt).map(since => Moment.from_ms(since)),
   })
 }
 
@@ -366,7 +369,7 @@ test "after an earlier save is loaded, it ranks just as the model does" (
 
   saved = bytes.encode(OldSave { half_life: 1s, pick_points: 20, lead_margin, memories, leaders })
   var picks = bytes.try_decode<Picks>(saved) else panic("it should load")
-  saved_again = bytes.try_decode<NewSave>(bytes.encode(picks)) else panic("just two fields are new")
+  saved_again = bytes.try_decode<NewSave>(bytes.encode(picks)) else panic("that's the layout")
   expect saved_again.last_pick is none
   expect saved_again.leaders.all == model.saved_leaders()
   expect not picks.undo()
@@ -391,15 +394,17 @@ fn Choice.selection(self, stem: Str) -> Selection {
   selection
 }
 
-// Leaders aren't listed, so this reads them from a save.
+// Leaders aren't listed, so they have to be read from a save.
+fn saved_state(picks: Picks) -> NewSave {
+  var settled = copy picks
+  settled.forget("nothing")
+  bytes.try_decode<NewSave>(bytes.encode(settled)) else panic("there's nothing to undo")
+}
+
 fn expect_same_state(picks: Picks, model: Model) {
   everything = Choice { item: none, context: none, query: none }
   expect picks.list(Selection {}, Moment.from_ms(model.now)) == model.list(everything, "")
-
-  var settled = copy picks
-  settled.forget("nothing")
-  saved = bytes.try_decode<NewSave>(bytes.encode(settled)) else panic("there's nothing to undo")
-  expect saved.leaders.all == model.saved_leaders()
+  expect saved_state(picks).leaders.all == model.saved_leaders()
 }
 
 type Ending = undo | list(Choice) | erase(Choice) | step(Step)
@@ -588,9 +593,15 @@ test "with lists shown between picks, forgetting leaves just the other picks and
     _ = without.rerank(place.query.text, alone, place.context.name, at_hour(0))
   }
 
+  // They keep their waits, which `without` wasn't shown.
+  var expected = saved_state(without)
+  had = saved_state(picks).leaders.all
+  for edit leader in expected.leaders.all {
+    leader.behind_since = had.first_where(lead => lead.prompt == leader.prompt)?.behind_since
+  }
+
   picks.forget(forgotten.name)
-  without.forget("nothing")  // Now neither has a pick to undo.
-  expect bytes.encode(picks) == bytes.encode(without)
+  expect bytes.try_decode<NewSave>(bytes.encode(picks)) == expected
 
   // It now only comes first where the caller scores nothing higher.
   for (place, _) in leaders {
