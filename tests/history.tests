@@ -135,6 +135,58 @@ test "a leader is erased only if its item, query and context all match" {
   expect picks == others
 }
 
+// b was picked at "hunter2", where a leads, as it does at the other queries.
+fn with_picked_secret() -> Picks {
+  var picks = Picks.new()
+  for (query, context) in [("h", ""), ("hunter", ""), ("hunter2", ""), ("go", ""), ("h", "ed")] {
+    expect shown(edit picks, query, [("a", 90), ("b", 80)], context) == "a b"
+  }
+
+  picks.pick("hunter2", "b", "", day(0))
+  picks
+}
+
+// b is ahead by less than the margin, so a only comes first where it's the leader.
+fn Picks.is_led_by_a(edit self, query: Str, context: Str = "") -> Bool {
+  shown(edit self, query, [("a", 50), ("b", 55)], context) == "a b"
+}
+
+test "erasing a row takes the leaders at its query and each start of it, in its context" {
+  var picks = with_picked_secret()
+  lead(edit picks, "", "a")
+  expect picks.erase(Selection { item: "b", query: :exactly("hunter2"), context: "" }) == 1
+  expect not is_saved(picks, "hunter")
+  expect not picks.is_led_by_a("h") and not picks.is_led_by_a("")
+  expect picks.is_led_by_a("go") and picks.is_led_by_a("h", context: "ed")
+}
+
+test "forgetting, or erasing with no query, leaves other items' leaders" {
+  var picks = with_picked_secret()
+  if each(true, false) {
+    picks.forget("b")
+  } else {
+    expect picks.erase(Selection { item: "b", context: "" }) == 1
+  }
+
+  expect picks.is_led_by_a("h") and picks.is_led_by_a("go") and picks.is_led_by_a("h", "ed")
+}
+
+test "other things that were typed on the way to an erased row stay" {
+  var picks = with_picked_secret()
+  for query in ["hunter3", "hunter22"] { lead(edit picks, query, "a") }
+  expect picks.erase(Selection { item: "b", query: :exactly("hunter2") }) == 1
+  expect picks.is_led_by_a("hunter3") and picks.is_led_by_a("hunter22")
+}
+
+test "erasing a habit takes the lead that it won at a shorter query" {
+  pairs = [("a", 90), ("b", 82)]
+  var picks = Picks.new()
+  for _ in 0..4 { picks.pick("file", "b", "", day(0)) }
+  expect shown(edit picks, "fi", pairs) == "b a"
+  expect picks.erase(Selection { item: "b", query: :exactly("file") }) == 1
+  expect shown(edit picks, "fi", pairs) == "a b"
+}
+
 test "picks that a memory took over are its own" {
   var picks = Picks.new(Settings { limit: 1 })
   for query in ["file", "file", "fi"] { picks.pick(query, "b", "", day(0)) }
