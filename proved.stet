@@ -410,6 +410,15 @@ pub fn list_around_erase(
   claim result.1 == result.0.size and result.2.is_empty()
   claim picks.memory_count() == (old picks).memory_count() - result.0.size
 
+  // If it gave a query, no leader in an erased row's context holds any start of that row's query.
+  claim if selection.query is not none {
+    every entry in result.0 {
+      every lead in picks.leads().all {
+        lead.prompt.context != entry.context or not entry.query.starts_with(lead.prompt.query)
+      }
+    }
+  }
+
   before = picks.list(selection, now)
   count = picks.erase(selection)
   (before, count, picks.list(selection, now))

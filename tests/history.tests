@@ -178,6 +178,24 @@ test "other things that were typed on the way to an erased row stay" {
   expect picks.is_led_by_a("hunter3") and picks.is_led_by_a("hunter22")
 }
 
+test "whatever led as its query was typed, erasing the only row leaves nothing in the save" (
+  typed: Text,
+  item: Text,
+  context: Text,
+  leaders: [Text; 3],
+) {
+  var picks = Picks.new()
+  picks.pick(typed, item, context, day(0))
+  row = picks.list(Selection {}, day(0))[0]
+  for length in 0..=row.query.char_count() {
+    lead(edit picks, row.query.first_chars(length), leaders[length % 3], context)
+  }
+
+  query: QueryMatch = each(:exactly(typed), :starting_with(typed), :related_to(typed))
+  expect picks.erase(Selection { item, query, context }) == 1
+  expect bytes.encode(picks) == bytes.encode(Picks.new())
+}
+
 test "erasing a habit takes the lead that it won at a shorter query" {
   pairs = [("a", 90), ("b", 82)]
   var picks = Picks.new()

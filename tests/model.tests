@@ -210,6 +210,14 @@ fn Model.list(self, choice: Choice, stem: Str) -> List<Entry> {
 }
 
 fn Model.erase(edit self, choice: Choice, stem: Str) {
+  for habit in @habits.filter(habit => choice.has(habit.item, habit.prompt, stem)) {
+    if choice.query is none { continue }
+    for length in 0..=habit.prompt.query.size {
+      start = counted(habit.prompt.query[..length], habit.prompt.context)
+      @leaders.retain(lead => lead.0 != start)
+    }
+  }
+
   @habits.retain(habit => not choice.has(habit.item, habit.prompt, stem))
   @leaders.retain(lead => not choice.has(lead.1, lead.0, stem))
   @before = none
