@@ -13,14 +13,14 @@
 7. However much I type or paste, no memory or leader keeps more than 500 characters of it. That goes for a memory's spelling too.
 8. If I rerank, pick and undo, I get back the list that I picked from, for the same query, context, candidates and moment. That's so whatever was shown between the pick and the undo, even when the memory is full.
 9. Erasing removes exactly the memories that the same selection lists.
-10. Nothing that I erase or forget stays in the save, or comes back by undo.
+10. Nothing that I erase or forget stays in the save, or comes back by undo. If I erase a memory by its query, no leader in its context keeps that query or any start of it.
 11. The history shows a memory's query as I typed it when I last picked it, as far as rule 7 allows.
 12. How I spelled a query never changes a ranking, a weight, or what's listed or erased by a selection.
 
 They all hold for long queries too, and after an earlier save is loaded. "Limits" in README.md says where they stop.
 
 ## Other rules
-- Only a list can start or end a leader's wait. So one that's behind after years with no list still gets its half-life, and forgetting or erasing the item that it was behind doesn't end its wait.
+- Only a list can start or end a leader's wait. So one that's behind after years with no list still gets its half-life, and forgetting the item that it was behind doesn't end its wait.
 - A leader that's missing from a list loses the lead to that list's first candidate. An empty list changes nothing.
 - Candidates that tie keep the caller's order. Those that share an id all come back, and each gets that id's credit. A leader is behind only if the best of those with its id is.
 - Queries are compared without regard to case, outer whitespace or how an accent is encoded. An accent counts as a character of its own, in Unicode's order, so "viê" isn't a prefix of "việt". Case follows Unicode's default rules, which don't pair Turkish I with ı. Ids and contexts are compared exactly.

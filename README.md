@@ -25,7 +25,7 @@ demo/main.stet follows a palette as a habit forms and is replaced.
 | `pick(query, item, context, at)` | Records that the user chose the candidate with that id. The context is any tag, or `""`. |
 | `forget(item)` | Deletes everything that's remembered about an item. |
 | `list(selection, now)` | Returns the `item`, `query`, `context` and `weight` of each memory that matches, and its query as it was `typed`, heaviest first. |
-| `erase(selection)` | Deletes the memories and the leaders that match, and returns how many memories went. |
+| `erase(selection)` | Deletes the memories and the leaders that match, and returns how many memories went. With a query, it also deletes the leaders on the way to those memories (see "A secret"). |
 | `undo()` | Takes back the pick that was reported last, and returns whether there was one to take back. |
 | `memory_count()`, `limit()` | How many memories there are, and can be. |
 
@@ -74,7 +74,10 @@ Show `typed`, which is the text that you reported with the pick, such as " Stra√
 
 **Stop suggesting this here.** Picks at related queries and in other contexts count here too, so the example erases those as well. A narrower selection leaves their share. At the empty query, every query is related. Erasing by an item alone is the same as forgetting it.
 
-**A secret.** Leaders hold the queries that were typed, even if nothing was picked, but they aren't listed or counted. So `erase` can return 0 and still have removed one. A secret's shorter prefixes stay unless they match, as "h" and "hu" do above. `:related_to("hunter2")` takes them all, along with every habit at those prefixes and at the empty query. Save again afterward, and replace the old bytes.
+**A secret.** Leaders hold the queries that were typed, even if nothing was picked, but they aren't listed or counted. So `erase` can return 0 and still have removed one. Save again afterward, and replace the old bytes.
+- When a selection that gives a query erases a memory, the leaders in that memory's context go too, at its query and at every start of it down to the empty query, whichever item leads. So to erase a row, give its `item`, `query` and `context`. Forgetting, or a selection with no query, only takes the leaders that match.
+- If a secret was typed but nothing was picked, its shorter prefixes stay unless they match, as "h" and "hu" would above. `:related_to("hunter2")` takes them all, along with every habit at those prefixes and at the empty query.
+- Other things that were typed on the way can stay, such as a "hunter3" that was corrected, a "hunter22" that was backspaced, or the same text in another context.
 
 **Undo.** Only the last pick can be undone, and only once. Any `forget` or `erase` ends the chance, even one that matches nothing. Reranking, listing, saving and loading don't.
 - The memories become just what they were before the pick, with their spellings. A spelling that it replaced, or a memory that it discarded or took over, stays in the save until the chance ends, and isn't counted, listed or used in ranking meanwhile.
@@ -101,7 +104,7 @@ Pass any of these, as in `Picks.new(Settings { limit: 200 })`. Scores are whole 
 - **When it's full.** A new memory replaces the one that now weighs least. If that one counted for the same item at this query, the new one takes over its picks, but not its spelling.
 - **Long queries.** Only the first 500 characters of a query count, and nothing after them is kept or saved. They're counted once case and outer whitespace are set aside, with an accent as a character of its own, and whitespace that the cut leaves at the end is dropped. Queries that are then equal are the same query. If a query is cut, or is over 500 code points as it's typed, its `typed` loses its outer whitespace and has just the start that counts. Ids and contexts are kept whole.
 
-Picking, reranking, listing and erasing each scan all the memories. In bench/main.stet, with 1,000 memories, a pick takes about 0.01 ms, and reranking takes 0.06 ms for 100 candidates or 1.4 ms for 10,000.
+Picking, reranking, listing and erasing each scan all the memories, and erasing by a query sorts those that it erases. In bench/main.stet, with 1,000 memories, a pick takes about 0.01 ms, and reranking takes 0.06 ms for 100 candidates or 1.4 ms for 10,000.
 
 ## Limits
 - **Forgetting.** It doesn't bring back a memory that was discarded to make room for the item. Nor does it hand the lead back to a leader that the item overtook, or take it from one that followed. Another leader's wait goes on, even if the item's picks began it, until a list in which that leader isn't behind.
@@ -134,7 +137,7 @@ Picking, reranking, listing and erasing each scan all the memories. In bench/mai
 - The spellings that are stored change no candidate's credit, nor which memory a pick joins or discards.
 
 **Erasing, forgetting and undoing**
-- Erasing removes and counts exactly the memories that the same selection lists, and removes the leaders that match. The other memories and leaders stay, in their order.
+- Erasing removes and counts exactly the memories that the same selection lists, and removes the leaders that match. If it gives a query, it also removes those at every start of an erased memory's query, in that memory's context. The other memories and leaders stay, in their order.
 - After an item is forgotten, no memory or lead names it, and only your score for it counts. Every other item keeps its credit, its leads and their waits.
 - Start from `Picks.new`, show at most `limit` lists, and pick at most once from each. If you then forget an item, the memories are just as if it had never been picked. The leaders may differ (see "Limits").
 - If you pick, show any lists and undo, the memories are exactly as they were, with their spellings and in their order. So is the leader at the pick's query and context, with its wait, and the item is left with no lead that it didn't have before.

@@ -92,6 +92,16 @@ pub fn Leaders.erase(edit self, matcher: Matcher) {
   @all.retain(leader => not matcher.matches(leader.item, leader.prompt))
 }
 
+// Removes the leaders at these prompts, and at every start of them.
+pub fn Leaders.remove_at_starts_of(edit self, take prompts: List<Prompt>) {
+  claim @all
+    == (old @all).filter(leader => not (old prompts).any(whole => leader.prompt.is_start_of(whole)))
+  claim if (old self).are_distinct() { @are_distinct() }
+
+  prompts.sort_with((a, b) => a.goes_before(b))
+  @all.retain(leader => not leader.prompt.is_start_of_any(prompts))
+}
+
 // Whether `shown` is now the most recent, and the other prompts keep their leaders and their order.
 // If they filled the list, the one that was shown longest ago has gone.
 pub spec fn Leaders.keeps_others_of(self, before: Leaders, shown: Prompt) -> Bool {

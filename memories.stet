@@ -140,6 +140,10 @@ pub fn Memories.erase(edit self, matcher: Matcher) -> Size {
   before - @all.size
 }
 
+pub fn Memories.prompts(self, matcher: Matcher) -> List<Prompt> {
+  @all.filter(memory => matcher.matches(memory.item, memory.prompt)).map(memory => memory.prompt)
+}
+
 pub fn Memories.list(self, matcher: Matcher, now: Time) -> List<Entry> {
   matching = @all.filter(memory => matcher.matches(memory.item, memory.prompt))
   var entries = matching.map(memory => memory.entry(now))

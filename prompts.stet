@@ -1,4 +1,6 @@
 // Decides how much a pick that was made at one prompt counts at another.
+part proofs/prompts
+
 import unicode
 
 // Shares are in thousandths of a pick.
@@ -91,6 +93,35 @@ fn length_before_cut(text: Str) -> Size {
   }
 
   text.char_count()
+}
+
+// Whether this is the other's query or a start of it, in the same context.
+pub fn Prompt.is_start_of(self, other: Prompt) -> Bool {
+  @context == other.context and other.query.starts_with(@query)
+}
+
+pub fn Prompt.goes_before(self, other: Prompt) -> Bool {
+  if @context == other.context { @query < other.query } else { @context < other.context }
+}
+
+// Whether this is a start of any of the prompts. They're sorted so that it needn't try them all.
+pub fn Prompt.is_start_of_any(self, sorted: [Prompt]) -> Bool {
+  proved require every later in 0..sorted.size {
+    every earlier in 0..later { not sorted[later].goes_before(sorted[earlier]) }
+  }
+
+  claim result == sorted.any(whole => @is_start_of(whole))
+
+  at = sorted.partition_point(other => other.goes_before(self))
+  prove every whole in sorted {
+    if @is_start_of(whole) { at < sorted.size and @is_start_of(sorted[at]) }
+  } by {
+    if @is_start_of(whole) {
+      longer_ones_come_next(self, sorted.get(at) else whole, whole)
+    }
+  }
+
+  sorted.get(at) is some(next) and @is_start_of(next)
 }
 
 pub fn Prompt.share_with(self, other: Prompt) -> Share {

@@ -193,19 +193,34 @@ pub fn Picks.list(self, selection: Selection, now: Moment) -> List<Entry> {
   @memories.list(Matcher.of(selection), Time.of(now, @half_life))
 }
 
-// Deletes the memories and the leaders that match, and returns how many memories went. Even if
-// none match, the last pick can no longer be undone.
+// Deletes the memories and the leaders that match, and returns how many memories went. If the
+// selection gives a query, the leaders at each erased memory's query and at every start of it go
+// too, in that memory's context. Even if none match, the last pick can no longer be undone.
 pub fn Picks.erase(edit self, selection: Selection) -> Size {
   spec wanted = Matcher.of(selection)
   claim result == (old self).selected(wanted).size and @last_pick is none
   claim @memories.all
     == (old @memories.all).filter(memory => not wanted.matches(memory.item, memory.prompt))
+
+  spec unmatched =
+    (old @leaders.all).filter(leader => not wanted.matches(leader.item, leader.prompt))
+  spec erased = (old self).selected(wanted).map(memory => memory.prompt)
   claim @leaders.all
-    == (old @leaders.all).filter(leader => not wanted.matches(leader.item, leader.prompt))
+    == if selection.query is none {
+      unmatched
+    } else {
+      unmatched.filter(leader => not erased.any(whole => leader.prompt.is_start_of(whole)))
+    }
 
   matcher = Matcher.of(selection)
   @last_pick = none
   @leaders.erase(matcher)
+  if selection.query is not none {
+    prove @leaders.all == unmatched
+    prove @memories.prompts(matcher) == erased
+    @leaders.remove_at_starts_of(@memories.prompts(matcher))
+  }
+
   @memories.erase(matcher)
 }
 
