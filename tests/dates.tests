@@ -1,0 +1,35 @@
+// Picks that are reported late, or dated ahead.
+import remembered_picks { Picks, Selection, Settings }
+import ./helpers { noon }
+
+// A half-life begins at this moment, on 14 January 2027.
+fn midnight() -> Moment { noon(7) - 12h }
+
+fn Picks.repeat(edit self, times: Int, query: Str, item: Str, at: Moment) {
+  for _ in 0..times { @pick(query, item, "", at) }
+}
+
+// Each memory is written as "item/typed weight".
+fn Picks.rows(self, now: Moment) -> Text {
+  @list(Selection {}, now).map(entry => "{entry.item}/{entry.typed} {entry.weight}").join(", ")
+}
+
+test "a pick that's a second late joins its memory or takes it over, and a habit stays" {
+  query = each("Fi", "fil")
+  var picks = Picks.new(Settings { limit: 2 })
+  picks.repeat(100, "z", "z", midnight())
+  picks.pick("FI", "b", "", midnight())
+  picks.pick(query, "b", "", midnight() - 1s)
+  expect picks.rows(midnight()) == "z/z 100000, b/{query} 1999"
+  expect picks.undo()
+  expect picks.rows(midnight()) == "z/z 100000, b/FI 1000"
+}
+
+test "a pick joins from the start of the half-life before, and no earlier" {
+  var picks = Picks.new()
+  picks.pick("fi", "b", "", midnight())
+  picks.pick("fi", "b", "", midnight() - 24h * 14)
+  expect picks.rows(midnight()) == "b/fi 1500"
+  picks.pick("fi", "b", "", midnight() - 24h * 14 - 1ms)
+  expect picks.rows(midnight()) == "b/fi 1500, b/fi 499"
+}
