@@ -58,6 +58,13 @@ pub fn Memories.record(
     }
   }
 
+  // A pick that's near its own memory in time neither adds a memory nor discards one.
+  claim if (old @all).any(
+    own => own.is_of(item, prompt) and -1 <= at.period - own.picks.period <= 16
+  ) {
+    is_joined(old @all, @all, item, prompt, spelling)
+  }
+
   claim keeps_others(old @all, @all, @limit, item, prompt, spelling, at)
   claim if (old @all).size < @limit { @all == after_pick(old @all, item, prompt, spelling, at) }
   claim @can_revert(result) and @reverted(result) == old @all
@@ -201,14 +208,7 @@ pub spec fn keeps_others(
   spelling: Spelling?,
   at: Time,
 ) -> Bool {
-  is_joined = after.size == before.size and any own in 0..after.size {
-    before[own].is_of(item, prompt)
-      and after[own].is_of(item, prompt)
-      and after[own].spelling == spelling
-      and every index, memory in before { index == own or after[index] == memory }
-  }
-
-  if is_joined { return true }
+  if is_joined(before, after, item, prompt, spelling) { return true }
   if after.last() is not some(newest) or not newest.is_of(item, prompt) { return false }
   if newest.spelling != spelling { return false }
 
@@ -219,11 +219,26 @@ pub spec fn keeps_others(
     })
 }
 
+spec fn is_joined(
+  before: [Memory],
+  after: [Memory],
+  item: Str,
+  prompt: Prompt,
+  spelling: Spelling?,
+) -> Bool {
+  after.size == before.size and any own in 0..after.size {
+    before[own].is_of(item, prompt)
+      and after[own].is_of(item, prompt)
+      and after[own].spelling == spelling
+      and every index, memory in before { index == own or after[index] == memory }
+  }
+}
+
 // Whether no memory that stays is lighter than the lost one, or is older and has the same picks.
-// That leaves out those of the picked item that are dated after the pick.
+// That leaves out those of the picked item that are dated two or more periods after the pick.
 spec fn may_discard(all: [Memory], lost: Int, item: Str, at: Time) -> Bool {
   0 <= lost < all.size and every index, memory in all {
-    (memory.item == item and memory.picks.period > at.period)
+    (memory.item == item and memory.picks.period >= at.period + 2)
       or (all[lost].picks.weight_at(at) <= memory.picks.weight_at(at)
         and (lost <= index or all[lost].picks != memory.picks))
   }

@@ -1,5 +1,5 @@
 // Picks that are reported late, or dated ahead.
-import remembered_picks { Picks, Selection, Settings }
+import remembered_picks { Entry, Picks, Selection, Settings }
 import ./helpers { noon }
 
 // A half-life begins at this moment, on 14 January 2027.
@@ -32,4 +32,34 @@ test "a pick joins from the start of the half-life before, and no earlier" {
   expect picks.rows(midnight()) == "b/fi 1500"
   picks.pick("fi", "b", "", midnight() - 24h * 14 - 1ms)
   expect picks.rows(midnight()) == "b/fi 1500, b/fi 499"
+}
+
+// This is how far into a half-life a pick is.
+type Minutes = Int where 0 <= it < 14 * 24 * 60
+type Few = Int where 1 <= it <= 4
+
+test "in a full memory, a pick from the half-life before leaves the rows that one on time would" (
+  habits: [(Few, Minutes); 3],
+  count: Few,
+  latest: Minutes,
+  late: Minutes,
+) {
+  var picks = Picks.new(Settings { limit: 4 })
+  for n, (tens, minutes) in habits {
+    picks.repeat(10 * tens, "z", "habit {n}", midnight() + 1m * minutes)
+  }
+
+  picks.repeat(count, "fi", "b", midnight() + 1m * latest)
+  query = each("fi", "f", "file", "go")
+  context = each("", "ed")
+  var on_time = copy picks
+  on_time.pick(query, "b", context, midnight() + 1m * latest)
+  picks.pick(query, "b", context, midnight() - 24h * 14 + 1m * late)
+
+  // Only b's weight differs, by what the late pick has lost to fading.
+  rows = picks.list(Selection {}, noon(21))
+  expected = on_time.list(Selection {}, noon(21))
+  expect rows[..3] == expected[..3] and rows.size == 4
+  expect Entry { ..rows[3], weight: expected[3].weight } == expected[3]
+  expect 0 <= expected[3].weight - rows[3].weight < 750
 }

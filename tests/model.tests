@@ -22,10 +22,14 @@ type StartMs = Int where -2_000_000_000_000 <= it <= 2_000_000_000_000
 // A wait is in hundredths of a half-life. The longest is too long for a memory to take a pick.
 type Wait = Int where 0 <= it <= 1800
 
+// So is how late a pick is reported.
+type Delay = Int where 0 <= it <= 250
+
 data Place { query: Query, context: Context }
 
 type Step =
   | pick(Place, Style, Item)
+  | late_pick(Place, Style, Item, Delay)
   | rerank(Place, Style, List<(Item, Score)>)
   | forget(Item)
   | wait(Wait)
@@ -110,21 +114,27 @@ fn Model.end_period(self, habit: Habit) -> Int {
   @period(later.now)
 }
 
-fn Model.pick(edit self, prompt: Prompt, whole: Str, item: Item) {
+// Returns the index of the oldest habit that a pick can join.
+fn Model.habit_for(self, prompt: Prompt, item: Item, time: Int) -> Int? {
+  near = @habits.filter(habit => {
+    periods = @period(time) - @period(habit.times[0])
+    habit.prompt == prompt and habit.item == item and -1 <= periods <= 16
+  })
+
+  @habits.find(try near.min_by(habit => habit.began))
+}
+
+fn Model.pick(edit self, prompt: Prompt, whole: Str, item: Item, time: Int) {
   typed = if whole.size <= 500 { whole } else { whole.trim().first_bytes(500) }
   leader = @leaders.first_where(lead => lead.0 == prompt).map(lead => lead.1)
   behind_since = @waits.get(prompt)
   @before = Before { prompt, item, habits: @habits, leader, behind_since, held: @leaders }
   @pick_count += 1
-  same = @habits.find_where(habit => {
-    habit.prompt == prompt and habit.item == item and @periods_since(habit.times[0]) <= 16
-  })
-
-  if same is some(at) {
-    @habits[at].times.insert(0, @now)
+  if @habit_for(prompt, item, time) is some(at) {
+    @habits[at].times = (@habits[at].times + [time]).sorted().reversed()
     @habits[at].typed = typed
   } else if @habits.size < @limit {
-    @habits.push(Habit { prompt, item, typed, times: [@now], began: @pick_count })
+    @habits.push(Habit { prompt, item, typed, times: [time], began: @pick_count })
   } else {
     weakest = List
       .filled_by(@habits.size, at => at)
@@ -133,7 +143,7 @@ fn Model.pick(edit self, prompt: Prompt, whole: Str, item: Item) {
         (@weight(habit), @end_period(habit), @period(habit.times[0]), habit.began)
       })[0]
 
-    var times: List<Int> = [@now]
+    var times: List<Int> = [time]
     if @habits[weakest].item == item and thousandths(@habits[weakest].prompt, prompt) > 0 {
       times.extend(@habits[weakest].times)
     }
@@ -235,7 +245,19 @@ fn compare(edit picks: Picks, edit model: Model, steps: [Step], stem: Str) {
       :pick(place, style, item) => {
         query = stem + place.query.text
         picks.pick(style.spell(query), item.name, place.context.name, now)
-        model.pick(counted(query, place.context), style.spell(query), item)
+        model.pick(counted(query, place.context), style.spell(query), item, model.now)
+      }
+      :late_pick(place, style, item, delay) => {
+        query = stem + place.query.text
+        prompt = counted(query, place.context)
+        time = model.now - model.half_life * delay / 100
+
+        // The model can't weigh habits as of an earlier date, so dates.tests tries the late picks
+        // that have to discard one.
+        is_full = model.habits.size == model.limit
+        if is_full and model.habit_for(prompt, item, time) is none { continue }
+        picks.pick(style.spell(query), item.name, place.context.name, Moment.from_ms(time))
+        model.pick(prompt, style.spell(query), item, time)
       }
       :rerank(place, style, entries) => {
         query = stem + place.query.text
