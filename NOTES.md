@@ -26,10 +26,10 @@ They all hold for long queries too, and after an earlier save is loaded. "Limits
 - Queries are compared without regard to case, outer whitespace or how an accent is encoded. An accent counts as a character of its own, in Unicode's order, so "viê" isn't a prefix of "việt". Case follows Unicode's default rules, which don't pair Turkish I with ı. Ids and contexts are compared exactly.
 - A spelling is kept whole unless its query was cut, or it's over 500 code points with its outer whitespace. Then it loses that whitespace, and ends at the last whole code point that the kept query covers. So 300 É's are shown as 250, and 600 spaces before "FI" as "FI".
 - Shares are rounded down to thousandths, so a query of 500 characters and the empty query share nothing.
-- A pick joins an existing memory only if it's from the same half-life as that memory's latest pick or one of the next 16, counting half-lives from 1970. Otherwise it starts another, so that a late report or a wrong clock doesn't spoil a habit.
+- If a pick is near enough in time to join several memories, it joins the one that was made first.
 - A memory that's dated in the future fades with its distance from now, after a grace of up to one half-life. A pick from the future takes nothing from what it weighs today.
 - Of memories that weigh the same, as all do by a clock that's years ahead, the one that fades to nothing in the earliest half-life is discarded, then the one whose latest pick is from the earliest half-life, and then the one that was made first. Time is measured in 1024ths of a half-life, so picks that are closer than that can weigh the same.
-- Picks that a new memory takes over count in full at its query and context, each from when it was made. A memory that would be taken over, but is dated in a later half-life than the pick, is spared unless they all are.
+- Picks that a new memory takes over count in full at its query and context, each from when it was made. A memory that would be taken over, but is dated two or more half-lives later than the pick, counting from 1970, is spared unless they all are.
 - A memory, and an item's total support, stop growing at about a billion fresh picks.
 - Memories that have the same item, query and context are listed and counted one by one, and a selection matches all of them or none. Each has its own spelling, and if they weigh the same, the one that was made first is listed first.
 - A selection's "related" goes by the text alone, so the empty query is related to one of 500 characters, though they share nothing.

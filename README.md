@@ -72,6 +72,8 @@ fn main() {
 
 Show `typed`, which is the text that you reported with the pick, such as " Straße". `query` is the form that's kept for matching, such as "strasse". Spellings of one query share a memory, and it gives that of the last pick that was reported into it, whatever its date. Reranking changes no spelling. One that's too long to keep is cut (see "Long queries").
 
+An item can have two or more rows for one query and context. Counting half-lives from 1970, a pick joins a memory if it's from the same one as that memory's latest pick, the one just before, or one of the next 16. Otherwise it starts another row. With the default settings, that takes a pick that's dated over 14 days before the latest or over 224 days after it, and it's sure to happen at 28 and 238 days. Rows are never merged, so any that an earlier save has will stay.
+
 **Stop suggesting this here.** Picks at related queries and in other contexts count here too, so the example erases those as well. A narrower selection leaves their share. At the empty query, every query is related. Erasing by an item alone is the same as forgetting it.
 
 **A secret.** Leaders hold the queries that were typed, even if nothing was picked, but they aren't listed or counted. So `erase` can return 0 and still have removed one. Save again afterward, and replace the old bytes.
@@ -129,7 +131,8 @@ Picking, reranking, listing and erasing each scan all the memories, and erasing 
 - At its own time, query and context, a pick adds at least one whole pick to its item, until that has 500 million. It adds nothing to any other item.
 - Enough picks put a candidate first. n × n picks at one moment are enough, if its score plus n × `pick_points` beats each other candidate's score and credit by more than the margin. That's for n up to 20,000.
 - A pick adds or changes just one memory, which is of its own item, query and context. Only when the memory is full does it discard one.
-- The one that's discarded weighs least as of the pick's date, and is the oldest of any with the same picks. The picked item's memories from a later half-life are left out of that comparison.
+- If such a memory's latest pick is near enough (see "A history page"), the pick adds no memory and discards none.
+- The one that's discarded weighs least as of the pick's date, and is the oldest of any with the same picks. The picked item's memories from two or more half-lives later are left out of that comparison.
 
 **The history and spellings**
 - Listing returns just the memories that the selection matches, heaviest first. Each has the weight that a ranking at its own query and context counts for it, rounded down.
@@ -157,13 +160,13 @@ The laws that span several calls are in proved.stet. The proofs take "the same q
 - Which queries count as the same, which characters of a long one are kept, and the exact shares for a prefix or another context.
 - How much of a long query's spelling is kept, and that spelling changes nothing else in a whole session, such as the list's order or what a selection matches.
 - Fading within a half-life, and what a memory weighs when some of its picks are in the future.
-- Which memory is discarded when different picks weigh the same, or when some are the picked item's and are dated later.
+- Which memory is discarded when different picks weigh the same, or when some are the picked item's and are dated two or more half-lives later.
 - That a pick into a full memory adds no more than itself and the picks that it takes over.
 - The order of listed memories that weigh the same, and that a listed query selects its own memory.
 - That undo keeps an unbroken lead and other items' leads, takes one that was lost and won back, and counts the old leader as just shown.
 - That spellings and waits last and an undo works after saving and loading, and that what's erased is gone from the bytes.
 - The default settings, and saving and loading. Of loading, one step is proved: it leaves one leader for each query and context, the one that was shown last.
 
-tests/model.tests compares generated sessions with a plain model, with generated settings and a clock that moves forward. It does so for short and long queries, spelled in several ways, with listing, erasing and undoing, and after loading a generated earlier save. Waits are compared with a clock that jumps both ways too. Otherwise, clocks that go back are tested against the rules there, and against upper and lower bounds in fading.tests.
+tests/model.tests compares generated sessions with a plain model, with generated settings, a clock that moves forward and picks that may be reported late. Late picks that discard a memory are in tests/dates.tests instead. The model is run for short and long queries, spelled in several ways, with listing, erasing and undoing, and after loading a generated earlier save. Waits are compared with a clock that jumps both ways too. Otherwise, clocks that go back are tested against the rules there, and against upper and lower bounds in fading.tests.
 
 The ranges of the settings, and the limits and ranges in bytes that are loaded, are checked at run time.

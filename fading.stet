@@ -95,7 +95,12 @@ fn Count.past_up_to(self, weight: Weight, period: Period) -> Past {
 
 // Whether a pick is close enough to be added. One from any other time is better off in a count of
 // its own, since a count only has a summary of its past.
-pub fn Count.can_take_pick(self, at: Time) -> Bool { 0 <= at.period - @period <= 16 }
+pub fn Count.can_take_pick(self, at: Time) -> Bool {
+  not @is_far_ahead_of(at) and at.period - @period <= 16
+}
+
+// A pick from the period just before the latest is only slightly late.
+pub fn Count.is_far_ahead_of(self, at: Time) -> Bool { @period > at.period + 1 }
 
 pub fn Count.weight_at(self, now: Time) -> Weight {
   weight = faded(@weight, @period, now)

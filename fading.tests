@@ -69,10 +69,10 @@ test "before its last two periods, a count weighs its peak, and that fades befor
   expect count.weight_at(hour(-10_000)) == 0
 }
 
-test "a count only takes picks from its own period and the next sixteen" {
+test "a count only takes picks from its own period, the one before and the next sixteen" {
   count = Count.of_one_pick(hour(50))
-  expect count.can_take_pick(hour(0)) and count.can_take_pick(hour(1699))
-  expect not count.can_take_pick(hour(-1)) and not count.can_take_pick(hour(1700))
+  expect count.can_take_pick(hour(-100)) and count.can_take_pick(hour(1699))
+  expect not count.can_take_pick(hour(-101)) and not count.can_take_pick(hour(1700))
 }
 
 test "a count at its greatest weight stays there" {

@@ -264,13 +264,13 @@ pub spec fn after_pick(
 }
 
 // Finds the memory that weighs least, or the first of several. It spares one that the pick would
-// have to take over out of order, since a count only has a summary of its past.
+// have to take over far out of order, since a count only has a summary of its past.
 fn most_expendable(all: [Memory], item: Str, prompt: Prompt, at: Time) -> Int {
   require not all.is_empty()
   claim never panics
 
   all.find_min_by(memory => {
-    is_spared = memory.picks.period > at.period and memory.supports(item, prompt)
+    is_spared = memory.picks.is_far_ahead_of(at) and memory.supports(item, prompt)
     (is_spared, memory.strength(at))
   }) else panic("there's at least one memory")
 }

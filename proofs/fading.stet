@@ -9,7 +9,7 @@ pub proof fn pick_always_adds_weight(count: Count, at: Time) {
 
   // At the pick's own time, the difference is a whole pick.
   claim count.with_pick(at).weight_at(at) >= min(count.weight_at(at) + one_pick, max_weight / 2)
-  claim if at.period >= count.period {
+  claim if not count.is_far_ahead_of(at) {
     count.with_pick(at).weight_at(at) <= count.weight_at(at) + one_pick
   }
 

@@ -44,8 +44,8 @@ test "the pick that was reported last gives the spelling, even if it's dated ear
 
 test "a pick that starts a second memory of its query leaves the first one's spelling" {
   var picks = picked_at(["FI"])
-  picks.pick("Fi", "b", "", noon() - 24h * 14)
-  expect picks.history() == "b/fi/FI 1000, b/fi/Fi 500"
+  picks.pick("Fi", "b", "", noon() - 24h * 28)
+  expect picks.history() == "b/fi/FI 1000, b/fi/Fi 250"
 }
 
 test "undo brings back the spelling from before the pick, even after a save" {
