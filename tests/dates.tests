@@ -1,6 +1,6 @@
 // Picks that are reported late, or dated ahead.
 import remembered_picks { Entry, Picks, Selection, Settings }
-import ./helpers { noon }
+import ./helpers { noon, shown }
 
 // A half-life begins at this moment, on 14 January 2027.
 fn midnight() -> Moment { noon(7) - 12h }
@@ -62,4 +62,19 @@ test "in a full memory, a pick from the half-life before leaves the rows that on
   expect rows[..3] == expected[..3] and rows.size == 4
   expect Entry { ..rows[3], weight: expected[3].weight } == expected[3]
   expect 0 <= expected[3].weight - rows[3].weight < 750
+}
+
+test "a pick that's dated ahead weighs no more than a fresh one" {
+  at = noon(each(1, 6, 13, 20))
+  var picks = Picks.new()
+  picks.pick("fi", "b", "", at)
+  expect picks.rows(noon(0)) == "b/fi 1000" and picks.rows(at) == "b/fi 1000"
+  expect shown(edit picks, "fi", [("a", 75), ("b", 50)], now: noon(0)) == "a b"
+}
+
+test "a habit with two picks that are dated ahead weighs no more than all its picks would fresh" {
+  var picks = Picks.new()
+  picks.repeat(64, "fi", "b", noon(0))
+  for on_day in [14, 28, 42] { picks.pick("fi", "b", "", noon(on_day)) }
+  expect 33000 <= picks.list(Selection {}, noon(14))[0].weight <= 67000
 }
