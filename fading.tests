@@ -115,11 +115,7 @@ test "in any order, a count lies between the picks that are due and all of them 
   due = all.filter(at => hour(at).period <= hour(now).period)
   apart = due.sum(at => Count.of_one_pick(hour(at)).weight_at(hour(now)))
   weight = count.weight_at(hour(now))
-
-  // Before its own tick, a pick can weigh nearly two. One that's out of order has to add to that
-  // until the end of its period, which can double it at the start.
-  most = if all.is_sorted() { 2 } else { 4 }
-  expect apart <= weight < most * one_pick * all.size
+  expect apart <= weight <= one_pick * all.size
 
   // With no pick in the future, they only differ in that each pick apart was rounded down twice.
   if due == all { expect weight <= apart + 2 * all.size }

@@ -1,5 +1,5 @@
 // The package's rules, each as a function that makes the real calls. Users can't import this file.
-import ./fading { Time, one_pick }
+import ./fading { Count, Time, one_pick }
 import ./memories { Memories }
 import ./ordering
 import ./prompts { Prompt, Spelling }
@@ -234,6 +234,34 @@ pub proof fn memories_halve(picks: Picks, now: Moment, later: Moment) {
   }
 
   fading.every_count_halves(from, to)
+}
+
+// Counts some picks as a memory does, whether they join it or it takes them over.
+pub fn count_picks(first: Time, rest: [Time]) -> Count {
+  // Whatever their dates and order, they never weigh more than they would fresh.
+  claim every now: Time { result.weight_at(now) <= (1 + rest.size) * one_pick }
+
+  var count = Count.of_one_pick(first)
+  for at in rest { count = count.with_pick(at) }
+  count
+}
+
+pub data Report { query: Text, item: Text, context: Text, at: Moment }
+
+// Returns the picks after some have been reported, with any dates and any limit.
+pub fn pick_afresh(settings: Settings, reports: [Report], item: Str, now: Moment) -> Picks {
+  // All of an item's memories together weigh no more than its picks would fresh.
+  spec time = Time.of(now, settings.half_life)
+  claim result.remembered()
+      .sum(memory => if memory.item == item { memory.picks.weight_at(time) } else { 0 })
+    <= one_pick * reports.count(report => report.item == item)
+
+  var picks = Picks.new(settings)
+  for report in reports {
+    picks.pick(report.query, report.item, report.context, report.at)
+  }
+
+  picks
 }
 
 // Returns the list as it's shown first, and then with other candidates at another time.

@@ -566,6 +566,23 @@ test "whatever the clock does, a pick never lowers its item or passes the limit"
   }
 }
 
+test "whatever the clock does, an item's rows weigh no more than its picks would fresh" (
+  limit: SmallLimit,
+  visits: List<(Visit, Bool)>,
+  now: Hour,
+) {
+  var picks = Picks.new(Settings { limit, half_life: 1000h }), counts = [0; 4]
+  for (visit, should_undo) in visits {
+    picks.visit(visit)
+    if should_undo { expect picks.undo() } else { counts[Int(visit.item)] += 1 }
+    picks = bytes.try_decode<Picks>(bytes.encode(picks)) else panic("it should load")
+    for item in Item.all {
+      rows = picks.list(Selection { item: item.name }, at_hour(now))
+      expect rows.sum(row => row.weight) <= 1000 * counts[Int(item)]
+    }
+  }
+}
+
 test "whatever the clock does and whatever is shown, undo gives back the list that was picked from" (
   limit: SmallLimit,
   visits: List<(Visit, [Score; 4], Hour)>,
