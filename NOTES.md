@@ -16,8 +16,9 @@
 10. Nothing that I erase or forget stays in the save, or comes back by undo. If I erase a memory by its query, no leader in its context keeps that query or any start of it.
 11. The history shows a memory's query as I typed it when I last picked it, as far as rule 7 allows.
 12. How I spelled a query never changes a ranking, a weight, or what's listed or erased by a selection.
+13. No memory weighs more than its picks would fresh.
 
-They all hold for long queries too, and after an earlier save is loaded. "Limits" in README.md says where they stop.
+They all hold for long queries too, and after an earlier save is loaded, except that rule 13 leaves out that save's memories. "Limits" in README.md says where they stop.
 
 ## Other rules
 - Only a list can start or end a leader's wait. So one that's behind after years with no list still gets its half-life, and forgetting the item that it was behind doesn't end its wait.
@@ -27,7 +28,7 @@ They all hold for long queries too, and after an earlier save is loaded. "Limits
 - A spelling is kept whole unless its query was cut, or it's over 500 code points with its outer whitespace. Then it loses that whitespace, and ends at the last whole code point that the kept query covers. So 300 É's are shown as 250, and 600 spaces before "FI" as "FI".
 - Shares are rounded down to thousandths, so a query of 500 characters and the empty query share nothing.
 - If a pick is near enough in time to join several memories, it joins the one that was made first.
-- A memory that's dated in the future fades with its distance from now, after a grace of up to one half-life. A pick from the future takes nothing from what it weighs today.
+- A memory that's dated in the future keeps its weight in the half-life before its own, counting from 1970, and halves for each one before that, though rule 13 may hold it lower. A pick from the future takes nothing from what it weighs today.
 - Of memories that weigh the same, as all do by a clock that's years ahead, the one that fades to nothing in the earliest half-life is discarded, then the one whose latest pick is from the earliest half-life, and then the one that was made first. Time is measured in 1024ths of a half-life, so picks that are closer than that can weigh the same.
 - Picks that a new memory takes over count in full at its query and context, each from when it was made. A memory that would be taken over, but is dated two or more half-lives later than the pick, counting from 1970, is spared unless they all are.
 - A memory, and an item's total support, stop growing at about a billion fresh picks.

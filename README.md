@@ -31,7 +31,7 @@ demo/main.stet follows a palette as a habit forms and is replaced.
 
 To keep the picks between runs, `import bytes`, save `bytes.encode(picks)`, and load it with `bytes.try_decode<Picks>(saved)`. The bytes include the settings and the queries that were typed. The package reads no clock and no files.
 
-Saves from earlier versions still load, though those versions can't read this one's. Their last pick can be undone if it could before, their leaders have no wait yet, and a memory that has no spelling gives its kept query as `typed` until it's picked again. If your program has run `stet accept`, run it again, with the `:same` word that `stet check` prints for `Leaders`, since a save now has waits. An earlier save's queries are cut to 500 characters as they load. Every memory stays, with its picks, and if several leaders then have the same query and context, the one that was shown last stays. If your program ran `stet accept` with a version that kept whole queries, `stet check` will ask you to confirm this. Give one `stet accept` the three `:same` words and the two `=` words that it prints, and not `:lost`.
+Saves from earlier versions still load, though those versions can't read this one's. Their last pick can be undone if it could before, their leaders have no wait yet, their memories weigh as they did (see "Limits"), and a memory that has no spelling gives its kept query as `typed` until it's picked again. If your program has run `stet accept`, run it again, with the `:same` word that `stet check` prints for `Leaders`, since a save now has waits and counts each memory's picks. An earlier save's queries are cut to 500 characters as they load. Every memory stays, with its picks, and if several leaders then have the same query and context, the one that was shown last stays. If your program ran `stet accept` with a version that kept whole queries, `stet check` will ask you to confirm this. Give one `stet accept` the three `:same` words and the two `=` words that it prints, and not `:lost`.
 
 ## Seeing, erasing and undoing
 ```stet
@@ -99,6 +99,7 @@ Pass any of these, as in `Picks.new(Settings { limit: 200 })`. Scores are whole 
 ## How it ranks
 - **Frequency.** A candidate gains `pick_points` times the square root of its picks, so four picks are worth twice as much as one.
 - **Recency.** Each pick counts half as much after every half-life, so a steady habit levels off. By the time of its next pick, a weekly one is worth about 31 points with the default settings, and one of every 28 days about 12.
+- **Dates ahead.** Whatever their dates, a memory weighs at most 1000 for each pick that has gone into it, counting those that it took over.
 - **Related queries.** If one query is a prefix of the other, a pick counts for (shorter length + 1) / (longer length + 1), halved. So a pick at "file" is worth 0.3 of one at "fi", and 0.1 at the empty query. Case doesn't matter.
 - **Context.** A pick from another context counts for a quarter.
 - **The leader.** What came first for a query and context stays first until it's beaten by more than `lead_margin`, or its wait is over. Leaders are kept apart from the memories, for the `limit` queries and contexts that were shown most recently.
@@ -112,7 +113,8 @@ Picking, reranking, listing and erasing each scan all the memories, and erasing 
 - **Forgetting.** It doesn't bring back a memory that was discarded to make room for the item. Nor does it hand the lead back to a leader that the item overtook, or take it from one that followed. Another leader's wait goes on, even if the item's picks began it, until a list in which that leader isn't behind.
 - **Undoing.** It only hands the lead back at the pick's own query and context. A leader that was overtaken or dropped elsewhere doesn't return, and a wait that the pick began or ended elsewhere isn't put back.
 - **"A pick never lowers its item."** That compares the list that was picked from with the next one, for the same moment. When the memory is full, a list that was never shown doesn't count: a pick can discard a challenger's memory, and the leader that it would have beaten then stays above the item.
-- **A clock that's ahead.** A memory with picks in two or more future half-lives may hold the most weight that it ever had, until just one of them is still to come. So two picks that are dated months ahead can bring back a habit that had faded.
+- **A clock that's ahead.** The limit of 1000 for each pick is on the whole memory, and a habit that has faded is far below it. Until its date, one pick that's dated ahead can add up to 2000 to such a habit. Several can add much more: picks in two future half-lives can bring it all the way back, to 1000 for every pick that it has ever had. So 64 picks that had faded to 62 weigh 66000 with two more that are dated 14 and 28 days ahead.
+- **Earlier saves.** They don't say how many picks a memory has had, so that limit never applies to their memories, or to one that takes them over. With picks that are dated ahead, those can still weigh more than their picks would fresh.
 - **Late picks.** When one has to be discarded, memories are weighed as of the pick's date, even if it's reported late. So a pick that's several half-lives late can discard today's habit and keep an old one-off.
 - **New habits.** No place is kept for them. If the memory is full and all the others weigh more than one pick, two new habits that are picked in turn discard each other until an old one has faded.
 
@@ -123,7 +125,10 @@ Picking, reranking, listing and erasing each scan all the memories, and erasing 
 - Each list starts, keeps, moves back or ends the wait as "The wait" says. So in a run of lists at one query and context, nothing stays first through a half-life in which it's behind.
 - It keeps the leaders of other queries and contexts, with their waits, except that if those fill the limit, the one that was shown longest ago is dropped. An empty list changes no leader, and nor does a pick.
 - A memory counts in full for its own query and context, at most half for any other, and not at all where neither query is a prefix of the other.
-- A memory that isn't dated in the future loses half its weight in one half-life, to within rounding.
+
+**Weights**
+- Whatever their dates and order, the picks that go into a memory never weigh more than they would fresh. From `Picks.new`, after any picks and with any limit, nor do all of an item's memories together.
+- A memory with no pick that's dated ahead loses half its weight in one half-life, to within rounding.
 
 **Picking**
 - If you rerank, pick an item, and rerank the same candidates with the same query, context and `now`, the item is no lower. That's so even if a memory was discarded, and whatever the pick's date.
@@ -159,7 +164,8 @@ The laws that span several calls are in proved.stet. The proofs take "the same q
 ## What's only tested
 - Which queries count as the same, which characters of a long one are kept, and the exact shares for a prefix or another context.
 - How much of a long query's spelling is kept, and that spelling changes nothing else in a whole session, such as the list's order or what a selection matches.
-- Fading within a half-life, and what a memory weighs when some of its picks are in the future.
+- Fading within a half-life, and what a memory weighs when some of its picks are in the future, such as that one of them adds at most 2000.
+- That the limit of 1000 for each pick lasts through saving and loading.
 - Which memory is discarded when different picks weigh the same, or when some are the picked item's and are dated two or more half-lives later.
 - That a pick into a full memory adds no more than itself and the picks that it takes over.
 - The order of listed memories that weigh the same, and that a listed query selects its own memory.

@@ -34,7 +34,10 @@ pub fn Time.of(moment: Moment, half_life: HalfLife) -> Time {
 }
 
 // Some picks, and what they weighed at the start of the latest one's period.
-pub data Count { weight: Weight, period: Period, past: Past? = none }
+//
+// A count doesn't keep each pick's date, so it overestimates those that aren't due yet. The ceiling
+// is what they'd all weigh fresh. An earlier save doesn't say how many there were, so it has none.
+pub data Count { weight: Weight, period: Period, past: Past? = none, ceiling: Weight = max_weight }
   where past is not some(earlier) or earlier.period < period
 
 // What a count weighed before its latest period. A pick from a clock that's ahead looks just like
@@ -48,7 +51,7 @@ pub data Past { weight: Weight, period: Period, peak: Weight, first_period: Peri
 pub fn Count.of_one_pick(at: Time) -> Count {
   claim result.weight_at(at) == one_pick
 
-  Count { weight: pick_weight(at), period: at.period }
+  Count { weight: pick_weight(at), period: at.period, ceiling: one_pick }
 }
 
 // Returns the count with one more pick. A count never moves back to an earlier period, so a pick
@@ -63,11 +66,12 @@ pub fn Count.with_pick(self, at: Time) -> Count {
     @past
   }
 
-  Count { weight: plus_pick(halved(@weight, period - @period), period, at), period, past }
+  weight = plus_pick(halved(@weight, period - @period), period, at)
+  Count { weight, period, past, ceiling: min(@ceiling + one_pick, max_weight) }
 }
 
 fn Count.past_with_pick(self, at: Time) -> Past {
-  weight = plus_pick(@weight_at(Time { period: at.period, tick: 0 }), at.period, at)
+  weight = plus_pick(@estimate_at(Time { period: at.period, tick: 0 }), at.period, at)
   if @past is some(past) and past.period > at.period {
     return Past {
       weight: plus_pick(past.weight, past.period, at),
@@ -78,7 +82,7 @@ fn Count.past_with_pick(self, at: Time) -> Past {
   }
 
   // A weight from the future doesn't fade during a period, and the pick has to go on top of that.
-  on_top = plus_pick(unfaded(@weight_at(at), at), at.period, at)
+  on_top = plus_pick(unfaded(@estimate_at(at), at), at.period, at)
   @past_up_to(max(weight, on_top), at.period)
 }
 
@@ -102,7 +106,9 @@ pub fn Count.can_take_pick(self, at: Time) -> Bool {
 // A pick from the period just before the latest is only slightly late.
 pub fn Count.is_far_ahead_of(self, at: Time) -> Bool { @period > at.period + 1 }
 
-pub fn Count.weight_at(self, now: Time) -> Weight {
+pub fn Count.weight_at(self, now: Time) -> Weight { min(@estimate_at(now), @ceiling) }
+
+fn Count.estimate_at(self, now: Time) -> Weight {
   weight = faded(@weight, @period, now)
   if now.period < @period and @past is some(past) {
     max(weight, past.weight_at(now))

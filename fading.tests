@@ -34,7 +34,7 @@ test "a pick from the future has a period's grace, and then halves for each peri
   within = each(0, 37, 99)
   var expected = one_pick * 3 / 2
   for period in reverse -5..30 {
-    expect count.weight_at(hour(100 * period + within)) == expected
+    expect count.weight_at(hour(100 * period + within)) == min(expected, one_pick)
     expected /= 2
   }
 }
@@ -113,10 +113,12 @@ test "in any order, a count lies between the picks that are due and all of them 
 
   all = [first] + rest
   due = all.filter(at => hour(at).period <= hour(now).period)
-  apart = due.sum(at => Count.of_one_pick(hour(at)).weight_at(hour(now)))
+  apart = due.sum(at => Count.of_one_pick(hour(at)).estimate_at(hour(now)))
   weight = count.weight_at(hour(now))
-  expect apart <= weight <= one_pick * all.size
+  fresh = one_pick * all.size
+  expect min(apart, fresh) <= weight <= fresh
 
-  // With no pick in the future, they only differ in that each pick apart was rounded down twice.
+  // With no pick in a later period, they only differ in that each pick apart was rounded down
+  // twice.
   if due == all { expect weight <= apart + 2 * all.size }
 }

@@ -58,6 +58,15 @@ pub fn Memories.record(
     }
   }
 
+  // It raises the most that its own item could weigh by one pick, and no other's at all.
+  claim every id: Text {
+    ceiling_of(@all, id) <= ceiling_of(old @all, id) + (if id == item { one_pick } else { 0 })
+  }
+
+  claim every now: Time {
+    if at.is_by(now) and are_due(old @all, now) { are_due(@all, now) }
+  }
+
   // A pick that's near its own memory in time neither adds a memory nor discards one.
   claim if (old @all).any(
     own => own.is_of(item, prompt) and -1 <= at.period - own.picks.period <= 16
@@ -71,6 +80,7 @@ pub fn Memories.record(
 
   if @all.find_where(memory => memory.can_take_pick(item, prompt, at)) is some(index) {
     proof fading.pick_always_adds_weight(@all[index].picks, at)
+    proof fading.due_picks_stay_due(@all[index].picks, at)
     earlier = @all[index].picks
     @all[index].picks = earlier.with_pick(at)
     if @all[index].spelling == spelling { return :joined(index, earlier) }
@@ -89,6 +99,7 @@ pub fn Memories.record(
   // memory takes over the old one's picks.
   picks = if lost.supports(item, prompt) {
     proof fading.pick_always_adds_weight(lost.picks, at)
+    proof fading.due_picks_stay_due(lost.picks, at)
     lost.picks.with_pick(at)
   } else {
     Count.of_one_pick(at)
@@ -194,6 +205,14 @@ pub spec fn support_of(all: [Memory], item: Str, prompt: Prompt, now: Time) -> I
     all.sum(memory => if memory.item == item { memory.weight_for(prompt, now) } else { 0 }),
     max_weight,
   )
+}
+
+pub spec fn ceiling_of(all: [Memory], item: Str) -> Int {
+  all.sum(memory => if memory.item == item { memory.picks.ceiling } else { 0 })
+}
+
+pub spec fn are_due(all: [Memory], now: Time) -> Bool {
+  every memory in all { memory.picks.is_due(now) }
 }
 
 // Whether a pick has only changed or added a memory of its own item and prompt, which now has its

@@ -228,7 +228,7 @@ pub proof fn memories_halve(picks: Picks, now: Moment, later: Moment) {
   spec from = Time.of(now, picks.settings().half_life)
   spec to = Time.of(later, picks.settings().half_life)
   claim every memory in picks.remembered() {
-    if memory.picks.period <= from.period {
+    if memory.picks.is_due(from) {
       0 <= memory.picks.weight_at(from) / 2 - memory.picks.weight_at(to) <= 1
     }
   }
@@ -242,7 +242,12 @@ pub fn count_picks(first: Time, rest: [Time]) -> Count {
   claim every now: Time { result.weight_at(now) <= (1 + rest.size) * one_pick }
 
   var count = Count.of_one_pick(first)
-  for at in rest { count = count.with_pick(at) }
+  for done, at in rest {
+    invariant count.ceiling <= (1 + done) * one_pick
+
+    count = count.with_pick(at)
+  }
+
   count
 }
 
@@ -256,8 +261,18 @@ pub fn pick_afresh(settings: Settings, reports: [Report], item: Str, now: Moment
       .sum(memory => if memory.item == item { memory.picks.weight_at(time) } else { 0 })
     <= one_pick * reports.count(report => report.item == item)
 
+  // If none is dated ahead, they all fade as `memories_halve` says.
+  claim if reports.all(report => report.at <= now) { memories.are_due(result.remembered(), time) }
+
   var picks = Picks.new(settings)
-  for report in reports {
+  for done, report in reports {
+    invariant picks.settings() == settings
+    invariant memories.ceiling_of(picks.remembered(), item)
+      <= one_pick * reports[..done].count(earlier => earlier.item == item)
+    invariant if reports.all(other => other.at <= now) {
+      memories.are_due(picks.remembered(), time)
+    }
+
     picks.pick(report.query, report.item, report.context, report.at)
   }
 

@@ -1,5 +1,7 @@
 import bytes
 import codec
+import ./fading { Count, max_weight }
+import ./memories { Memory }
 
 fn day(n: Int) -> Moment { Moment.from_seconds(1_800_000_000) + 24h * n }
 
@@ -303,7 +305,13 @@ test "bytes that the first version saved still load" {
   picks.repeat(1, "z", "zoom")
   expect picks.first_of("q", [("a", 50)]) == "a"
   picks.forget("nothing")  // An earlier save has nothing to undo.
-  expect bytes.try_decode<Picks>(saved) == picks
+
+  // Nor does it say how many picks each memory has had.
+  loaded = bytes.try_decode<Picks>(saved) else panic("it should load")
+  expect loaded.limit() == 7 and Picks { ..loaded, memories: picks.memories } == picks
+  expect loaded.memories.all == picks.memories.all.map(memory => {
+    Memory { ..memory, picks: Count { ..memory.picks, ceiling: max_weight } }
+  })
 }
 
 test "damaged bytes are either refused or safe to use" {

@@ -13,7 +13,7 @@ pub proof fn pick_always_adds_weight(count: Count, at: Time) {
     count.with_pick(at).weight_at(at) <= count.weight_at(at) + one_pick
   }
 
-  pick_is_whole(count.weight_at(Time { period: at.period, tick: 0 }), at)
+  pick_is_whole(count.estimate_at(Time { period: at.period, tick: 0 }), at)
 }
 
 proof fn pick_is_whole(weight: Weight, at: Time) {
@@ -24,7 +24,7 @@ proof fn pick_is_whole(weight: Weight, at: Time) {
 }
 
 proof fn pick_adds_weight(count: Count, at: Time, now: Time) {
-  claim count.with_pick(at).weight_at(now) >= count.weight_at(now)
+  claim count.with_pick(at).estimate_at(now) >= count.estimate_at(now)
 
   if at.period < count.period {
     late_pick_adds_weight(count, at, now)
@@ -35,7 +35,7 @@ proof fn pick_adds_weight(count: Count, at: Time, now: Time) {
 
 proof fn newest_pick_adds_weight(count: Count, at: Time, now: Time) {
   require at.period >= count.period
-  claim count.with_pick(at).weight_at(now) >= count.weight_at(now)
+  claim count.with_pick(at).estimate_at(now) >= count.estimate_at(now)
 
   spec next = count.with_pick(at)
   if at.period <= now.period {
@@ -51,7 +51,7 @@ proof fn newest_pick_adds_weight(count: Count, at: Time, now: Time) {
 
 proof fn late_pick_adds_weight(count: Count, at: Time, now: Time) {
   require at.period < count.period
-  claim count.with_pick(at).weight_at(now) >= count.weight_at(now)
+  claim count.with_pick(at).estimate_at(now) >= count.estimate_at(now)
 
   spec next = count.with_pick(at)
   fading_keeps_order(count.weight, next.weight, count.period, now)
@@ -87,15 +87,41 @@ proof fn halvings_add_up(weight: Weight, first: Size, second: Size) {
   claim halved(halved(weight, first), second) == halved(weight, first + second)
 }
 
+pub spec fn Time.is_by(self, now: Time) -> Bool {
+  @period < now.period or (@period == now.period and @tick <= now.tick)
+}
+
+// This holds of any count with no pick that's dated after `now`. Its ceiling then takes nothing
+// off.
+pub spec fn Count.is_due(self, now: Time) -> Bool {
+  ticks = if @period == now.period { now.tick } else { ticks_per_period }
+  @period <= now.period and @weight * ticks_per_period <= @ceiling * (ticks_per_period + ticks)
+}
+
+pub proof fn due_picks_stay_due(count: Count, at: Time) {
+  claim every now: Time {
+    if at.is_by(now) and count.is_due(now) { count.with_pick(at).is_due(now) }
+  }
+}
+
+proof fn due_count_is_under_ceiling(count: Count, now: Time) {
+  require count.is_due(now)
+  claim count.weight_at(now) == faded(count.weight, count.period, now)
+}
+
 // A count that isn't dated in the future weighs half as much one period later.
 pub proof fn every_count_halves(now: Time, later: Time) {
   require later.period == now.period + 1, later.tick == now.tick
   claim every count: Count {
-    if count.period <= now.period {
+    if count.is_due(now) {
       count.weight_at(later) <= count.weight_at(now) / 2 <= count.weight_at(later) + 1
     }
   } by {
-    if count.period <= now.period { weight_halves(count.weight, count.period, now, later) }
+    if count.is_due(now) {
+      due_count_is_under_ceiling(count, now)
+      due_count_is_under_ceiling(count, later)
+      weight_halves(count.weight, count.period, now, later)
+    }
   }
 }
 

@@ -1,6 +1,6 @@
 // Picks that are reported late, or dated ahead.
 import remembered_picks { Entry, Picks, Selection, Settings }
-import ./helpers { noon, shown }
+import ./helpers { load_hex, noon, shown }
 
 // A half-life begins at this moment, on 14 January 2027.
 fn midnight() -> Moment { noon(7) - 12h }
@@ -77,4 +77,61 @@ test "a habit with two picks that are dated ahead weighs no more than all its pi
   picks.repeat(64, "fi", "b", noon(0))
   for on_day in [14, 28, 42] { picks.pick("fi", "b", "", noon(on_day)) }
   expect 33000 <= picks.list(Selection {}, noon(14))[0].weight <= 67000
+}
+
+// The version before ceilings saved this, after three picks of b on day 0 and one on day 20.
+test "an earlier save's memory weighs as it did, and its last pick can be undone" {
+  var picks = load_hex(
+    "867d03c684d99adfa0ebba93f20a1d0040c7a119018531389c6f2073dd96deace060c24d19008319cecdde67fc"
+      + "1a00b04919cf05e0822d8dfb9c4266694041621482e158eeeba10481421971dd96deace08319cecdde67fc1a"
+      + "00444419d005840d2c164919cecdde1a00b04919cf051a00b04919cf05822d8dfb9c42666940416219e80382"
+      + "e158eeeb6019e803"
+  )
+
+  expect picks.rows(noon(0)) == "b/fi 4266" and picks.rows(noon(20)) == "b/fi 2172"
+  expect picks.undo()
+  expect picks.rows(noon(0)) == "b/fi 3000"
+}
+
+// These three are under "Limits" in README.md.
+fn with_faded_habit() -> Picks {
+  var picks = Picks.new()
+  picks.repeat(64, "fi", "b", noon(-140))
+  expect picks.rows(noon(0)) == "b/fi 62"
+  picks
+}
+
+test "one pick that's dated ahead can add nearly two to a habit that has faded" {
+  var picks = with_faded_habit()
+  picks.pick("fi", "b", "", noon(20))
+  expect picks.rows(noon(0)) == "b/fi 2011"
+}
+
+test "picks in two future half-lives can bring back all of a habit that has faded" {
+  var picks = with_faded_habit()
+  for on_day in [14, 28] { picks.pick("fi", "b", "", noon(on_day)) }
+  expect picks.rows(noon(0)) == "b/fi 66000"
+}
+
+type HoursAgo = Int where 0 <= it <= 2000
+type HoursAhead = Int where 1 <= it <= 1000
+
+test "whenever it's reported, one pick that's dated ahead adds at most two" (
+  before: List<HoursAgo>,
+  ahead: HoursAhead,
+  after: List<HoursAgo>,
+  minutes: Minutes,
+) {
+  now = midnight() + 1m * minutes
+  settings = Settings { limit: each(1, 1000) }
+  var picks = Picks.new(settings), without = Picks.new(settings)
+  for hours in before { picks.pick("fi", "b", "", now - 1h * hours) }
+  picks.pick("fi", "b", "", now + 1h * ahead)
+  for hours in after { picks.pick("fi", "b", "", now - 1h * hours) }
+  for hours in before + after { without.pick("fi", "b", "", now - 1h * hours) }
+
+  // Each row is rounded down by itself.
+  rows = without.list(Selection {}, now)
+  most = rows.sum(row => row.weight) + rows.size + 2000
+  expect picks.list(Selection {}, now).sum(row => row.weight) <= most
 }

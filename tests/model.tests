@@ -342,7 +342,8 @@ data NewSave is Bytes {
 }
 
 data NewMemories { limit: Int, all: List<NewMemory> }
-data NewMemory { item: Text, prompt: OldPrompt, picks: OldCount, spelling: Text? }
+data NewMemory { item: Text, prompt: OldPrompt, picks: NewCount, spelling: Text? }
+data NewCount { weight: Int, period: Int, past: OldPast?, ceiling: Int }
 data NewLeaders { limit: Int, all: List<NewLeader> }
 data NewLeader { prompt: OldPrompt, item: Text, behind_since: Moment? }
 
