@@ -99,6 +99,11 @@ pub fn Leaders.remove_at_starts_of(edit self, take prompts: List<Prompt>) {
   claim if (old self).are_distinct() { @are_distinct() }
 
   prompts.sort_with((a, b) => a.goes_before(b))
+  prove every leader in @all {
+    leader.prompt.is_start_of_any(prompts)
+      == (old prompts).any(whole => leader.prompt.is_start_of(whole))
+  }
+
   @all.retain(leader => not leader.prompt.is_start_of_any(prompts))
 }
 

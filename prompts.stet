@@ -1,6 +1,4 @@
 // Decides how much a pick that was made at one prompt counts at another.
-part proofs/prompts
-
 import unicode
 
 // Shares are in thousandths of a pick.
@@ -112,15 +110,8 @@ pub fn Prompt.is_start_of_any(self, sorted: [Prompt]) -> Bool {
 
   claim result == sorted.any(whole => @is_start_of(whole))
 
+  // Those that start with this one come straight after where it would go.
   at = sorted.partition_point(other => other.goes_before(self))
-  prove every whole in sorted {
-    if @is_start_of(whole) { at < sorted.size and @is_start_of(sorted[at]) }
-  } by {
-    if @is_start_of(whole) {
-      longer_ones_come_next(self, sorted.get(at) else whole, whole)
-    }
-  }
-
   sorted.get(at) is some(next) and @is_start_of(next)
 }
 

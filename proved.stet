@@ -95,14 +95,6 @@ pub fn rerank_without_and_with_pick(
   spec to = picked.standings(prompt, candidates, now)
   prove every candidate in candidates {
     if candidate.id == item {
-      picked.support(candidate.id, prompt, now) >= picks.support(candidate.id, prompt, now)
-    } else {
-      picked.support(candidate.id, prompt, now) == picks.support(candidate.id, prompt, now)
-    }
-  }
-
-  prove every candidate in candidates {
-    if candidate.id == item {
       picked.standing(candidate, prompt, now) >= picks.standing(candidate, prompt, now)
     } else {
       picked.standing(candidate, prompt, now) == picks.standing(candidate, prompt, now)
@@ -266,7 +258,6 @@ pub fn pick_afresh(settings: Settings, reports: [Report], item: Str, now: Moment
 
   var picks = Picks.new(settings)
   for done, report in reports {
-    invariant picks.settings() == settings
     invariant memories.ceiling_of(picks.remembered(), item)
       <= one_pick * reports[..done].count(earlier => earlier.item == item)
     invariant if reports.all(other => other.at <= now) {
@@ -352,7 +343,6 @@ pub fn rerank_repeatedly(
   var firsts = List<Candidate>()
   for done, offer in offers {
     invariant firsts.size == done
-    invariant picks.settings() == start.settings() and picks.remembered() == start.remembered()
     invariant if are_all_behind(start, prompt, offers, firsts) {
       every later in 0..done {
         picks.behind_since(prompt) is some(since)

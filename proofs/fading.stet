@@ -104,11 +104,6 @@ pub proof fn due_picks_stay_due(count: Count, at: Time) {
   }
 }
 
-proof fn due_count_is_under_ceiling(count: Count, now: Time) {
-  require count.is_due(now)
-  claim count.weight_at(now) == faded(count.weight, count.period, now)
-}
-
 // A count that isn't dated in the future weighs half as much one period later.
 pub proof fn every_count_halves(now: Time, later: Time) {
   require later.period == now.period + 1, later.tick == now.tick
@@ -117,11 +112,7 @@ pub proof fn every_count_halves(now: Time, later: Time) {
       count.weight_at(later) <= count.weight_at(now) / 2 <= count.weight_at(later) + 1
     }
   } by {
-    if count.is_due(now) {
-      due_count_is_under_ceiling(count, now)
-      due_count_is_under_ceiling(count, later)
-      weight_halves(count.weight, count.period, now, later)
-    }
+    if count.is_due(now) { weight_halves(count.weight, count.period, now, later) }
   }
 }
 
