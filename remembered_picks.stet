@@ -209,7 +209,9 @@ pub fn Picks.erase(edit self, selection: Selection) -> Size {
     == if selection.query is none {
       unmatched
     } else {
-      unmatched.filter(leader => not erased.any(whole => leader.prompt.is_start_of(whole)))
+      unmatched.filter(leader => not erased.any(whole => {
+        leader.prompt.context == whole.context and whole.query.starts_with(leader.prompt.query)
+      }))
     }
 
   matcher = Matcher.of(selection)
