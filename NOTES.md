@@ -2,6 +2,7 @@
 
 ## Open questions
 - Should a very long query be shown whole in the history? The ticket on spellings asks for each query as it was typed, but rule 7 lets a memory keep only 500 characters. Rule 7 wins, so such a spelling is cut, as "Other rules" says.
+- Should forgetting an item end a wait that its picks began for another leader? SPEC.md says that all of its influence goes, but the ticket on leads keeps forgetting as it was, and rule 3 says that nothing else is forgotten. So the wait goes on, and that leader may give way sooner than if the item had never been picked.
 
 ## Rules that always hold
 1. I get back exactly the candidates that I supplied.
