@@ -34,6 +34,16 @@ test "a pick joins from the start of the half-life before, and no earlier" {
   expect picks.rows(midnight()) == "b/fi 1500, b/fi 499"
 }
 
+test "a pick joins until the end of the sixteenth half-life after, and no later" {
+  var picks = Picks.new()
+  picks.pick("FI", "b", "", noon(0))
+  var later = copy picks
+  picks.pick("Fi", "b", "", noon(230))
+  expect picks.rows(noon(230)) == "b/Fi 1000"
+  later.pick("Fi", "b", "", noon(231))
+  expect later.rows(noon(231)) == "b/Fi 1000, b/FI 0"
+}
+
 // This is how far into a half-life a pick is.
 type Minutes = Int where 0 <= it < 14 * 24 * 60
 type Few = Int where 1 <= it <= 4

@@ -113,6 +113,14 @@ test "erasing at related queries stops a suggestion here, and leaves it elsewher
   expect bytes.encode(picks) == bytes.encode(Picks.new())
 }
 
+test "a selection's outer whitespace is dropped" {
+  var picks = Picks.new()
+  for query in ["git log", "github", "go"] { picks.pick(query, "b", "", day(0)) }
+  expect picks.erase(Selection { query: :starting_with("git ") }) == 2
+  expect listed(picks) == "b/go/ 1000"
+  expect picks.erase(Selection { query: :starting_with(" ") }) == 1
+}
+
 test "a secret that was only typed is erased, and its shorter prefixes stay" {
   var picks = Picks.new(), without = Picks.new()
   for query in ["se", "sec", "secret"] { lead(edit picks, query, "a") }
@@ -158,6 +166,17 @@ test "erasing a row takes the leaders at its query and each start of it, in its 
   expect not is_saved(picks, "hunter")
   expect not picks.is_led_by_a("h") and not picks.is_led_by_a("")
   expect picks.is_led_by_a("go") and picks.is_led_by_a("h", context: "ed")
+}
+
+test "erasing rows in several contexts takes the leaders on the way to each, in its own" {
+  var picks = Picks.new()
+  places = [("f", ""), ("f", "ed"), ("f", "sh"), ("fil", "ed"), ("fo", "")]
+  for (query, context) in places { lead(edit picks, query, "a", context) }
+  picks.pick("file", "c", "", day(0))
+  picks.pick("fig", "c", "ed", day(0))
+  expect picks.erase(Selection { item: "c", query: :starting_with("fi") }) == 2
+  expect not picks.is_led_by_a("f") and not picks.is_led_by_a("f", "ed")
+  expect picks.is_led_by_a("f", "sh") and picks.is_led_by_a("fil", "ed") and picks.is_led_by_a("fo")
 }
 
 test "forgetting, or erasing with no query, leaves other items' leaders" {
@@ -212,6 +231,14 @@ test "picks that a memory took over are its own" {
   expect listed(picks) == "b/fi/ 3000" and not is_saved(picks, "file")
   expect picks.erase(Selection { query: :exactly("fi") }) == 1
   expect listed(picks) == ""
+}
+
+test "picks that were taken over aren't erased with the context that they came from" {
+  var picks = Picks.new(Settings { limit: 1 })
+  for _ in 0..9 { picks.pick("file", "b", "ed", day(0)) }
+  picks.pick("", "b", "sh", day(0))
+  expect picks.erase(Selection { context: "ed" }) == 0
+  expect listed(picks) == "b//sh 10000"
 }
 
 test "erasing everything keeps the settings" {

@@ -82,6 +82,32 @@ test "the wait is the caller's half-life, rounded down to whole milliseconds" {
   expect picks.close_list(start + 2ms) == "a b"
 }
 
+// These two are under "Limits" in README.md.
+test "forgetting an item doesn't end the wait that its pick began for another leader" {
+  is_shown_again = each(false, true)
+  pairs = [("a", 90), ("b", 75)]
+  var picks = Picks.new()
+  expect shown(edit picks, "fi", pairs, now: noon(0)) == "a b"
+  picks.pick("fi", "b", "", noon(0))
+  expect shown(edit picks, "fi", pairs, now: noon(0)) == "a b"
+  picks.forget("b")
+
+  // Only a list in which a isn't behind ends it.
+  if is_shown_again { expect shown(edit picks, "fi", pairs, now: noon(1)) == "a b" }
+  expected = if is_shown_again { "a c" } else { "c a" }
+  expect shown(edit picks, "fi", [("a", 90), ("c", 95)], now: noon(14)) == expected
+}
+
+test "undo doesn't end the wait that its pick began at another query" {
+  pairs = [("a", 90), ("b", 82)]
+  var picks = Picks.new()
+  expect shown(edit picks, "f", pairs, now: noon(0)) == "a b"
+  picks.pick("fi", "b", "", noon(0))
+  expect shown(edit picks, "f", pairs, now: noon(0)) == "a b"
+  expect picks.undo()
+  expect shown(edit picks, "f", [("a", 90), ("c", 95)], now: noon(14)) == "c a"
+}
+
 // The version before waits wrote each of these saves. It had shown b alone, and then the close list
 // on day 1. Here it had then picked c at "go".
 test "an earlier save's leader has no wait yet" {
