@@ -1,14 +1,16 @@
 import ./fading { one_pick }
 
-// The half-life is a day.
-fn day(n: Int) -> Time { Time.of(Moment.epoch() + 24h * n, 24h) }
+// The half-life here is a day, so each day starts a period.
+fn start_of(day: Int) -> Time { Time.of(Moment.epoch() + 24h * day, 24h) }
 
 fn Memories.pick(edit self, query: Str, item: Str, on_day: Int, times: Int = 1) {
-  for _ in 0..times { _ = @record(item, Prompt.of(query, ""), none, day(on_day)) }
+  for _ in 0..times {
+    _ = @record(item, Prompt.of(query, ""), none, start_of(on_day))
+  }
 }
 
 fn Memories.weight(self, query: Str, item: Str, on_day: Int) -> Int {
-  @support(Prompt.of(query, ""), day(on_day)).get(item) else 0
+  @support(Prompt.of(query, ""), start_of(on_day)).get(item) else 0
 }
 
 fn Memories.items(self) -> List<Text> { @all.map(memory => memory.item).sorted() }

@@ -1,3 +1,5 @@
+import ./tests/helpers { xs }
+
 fn share(a: Str, b: Str) -> Int { Prompt.of(a, "").share_with(Prompt.of(b, "")) }
 
 test share {
@@ -20,9 +22,9 @@ test "case, outer spaces and the encoding of accents don't matter" {
 
 test "inner spaces, punctuation and the 500th character all matter" {
   expect share("git log", each("gitlog", "git-log", "git  log")) == 0
-  long = "x".repeat(499)
+  long = xs(499)
   expect share(long + "a", long + "b") == 0
-  expect share("x".repeat(99), long) == 100
+  expect share(xs(99), long) == 100
   expect share("", long) == 1
   expect share("", long + "x") == 0
 }
@@ -89,33 +91,41 @@ test "whatever is typed, just its first 500 characters are kept, with no whitesp
 
 fn spelling_of(typed: Str) -> Text { Prompt.of(typed, "").spelling(typed) }
 
-fn xs(count: Int) -> Text { "X".repeat(count) }
+fn capitals(count: Int) -> Text { "X".repeat(count) }
 
 test "a spelling that fits is kept just as it was typed" {
-  typed = each("", "  ", " Straße\u{3000}", "CAFE\u{301}", xs(500), " {xs(498)} ", "😀".repeat(500))
+  typed = each(
+    "",
+    "  ",
+    " Straße\u{3000}",
+    "CAFE\u{301}",
+    capitals(500),
+    " {capitals(498)} ",
+    "😀".repeat(500),
+  )
   expect spelling_of(typed) == typed
 }
 
 test "a spelling ends where its kept query does" {
-  expect spelling_of(xs(501)) == xs(500)
+  expect spelling_of(capitals(501)) == capitals(500)
   expect spelling_of("É".repeat(250) + " ") == "É".repeat(250) + " "
   expect spelling_of("É".repeat(250) + "1") == "É".repeat(250)
   expect spelling_of("ß".repeat(300)) == "ß".repeat(250)
-  expect spelling_of(xs(499) + " tail") == xs(499)
+  expect spelling_of(capitals(499) + " tail") == capitals(499)
   expect spelling_of("A" + " ".repeat(600) + "tail") == "A"
 }
 
 test "a spelling that's too long loses its outer whitespace first" {
   expect spelling_of(" ".repeat(600) + "FI") == "FI"
   expect spelling_of("FI" + "\u{3000}".repeat(600)) == "FI"
-  expect spelling_of(" " + xs(500)) == xs(500)
+  expect spelling_of(" " + capitals(500)) == capitals(500)
   expect spelling_of(" ".repeat(501)) == ""
 }
 
 test "a spelling has no accent that its kept query lost" {
-  expect spelling_of(xs(499) + "É") == xs(499)
-  expect spelling_of(xs(498) + "E\u{323}\u{302}") == xs(498) + "E\u{323}"
-  expect spelling_of(xs(498) + "E\u{302}\u{323}") == xs(498) + "E"
+  expect spelling_of(capitals(499) + "É") == capitals(499)
+  expect spelling_of(capitals(498) + "E\u{323}\u{302}") == capitals(498) + "E\u{323}"
+  expect spelling_of(capitals(498) + "E\u{302}\u{323}") == capitals(498) + "E"
   expect spelling_of("\u{302}" + "\u{323}".repeat(500)) == ""
 }
 

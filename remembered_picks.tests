@@ -1,23 +1,9 @@
 import bytes
-import codec
 import ./fading { Count, max_weight }
 import ./memories { Memory }
+import ./tests/helpers { day, load_hex, pick_times, reloaded, scored, shown }
 
-fn day(n: Int) -> Moment { Moment.from_seconds(1_800_000_000) + 24h * n }
-
-fn scored(pairs: [(Str, Int)]) -> List<Candidate> {
-  pairs.map(((id, score)) => Candidate { id, score })
-}
-
-fn commands() -> List<Candidate> { scored([("file", 90), ("filter", 80), ("find", 65)]) }
-
-fn Picks.repeat(edit self, times: Int, query: Str, item: Str, context: Str = "", on_day: Int = 0) {
-  for _ in 0..times { @pick(query, item, context, day(on_day)) }
-}
-
-fn Picks.shown(edit self, query: Str, context: Str = "", on_day: Int = 0) -> Text {
-  @rerank(query, commands(), context, day(on_day)).map(candidate => candidate.id).join(" ")
-}
+const commands: List<(Str, Int)> = [("file", 90), ("filter", 80), ("find", 65)]
 
 test "with no picks, candidates go by score, and those that tie keep their order" {
   var picks = Picks.new()
@@ -29,52 +15,52 @@ test "with no picks, candidates go by score, and those that tie keep their order
 
 test "the third result rises as it's picked" {
   var picks = Picks.new()
-  expect picks.shown("fi") == "file filter find"
-  picks.repeat(1, "fi", "find")
-  expect picks.shown("fi") == "file find filter"
-  picks.repeat(3, "fi", "find")
-  expect picks.shown("fi") == "find file filter"
+  expect shown(edit picks, "fi", commands) == "file filter find"
+  pick_times(edit picks, 1, "fi", "find")
+  expect shown(edit picks, "fi", commands) == "file find filter"
+  pick_times(edit picks, 3, "fi", "find")
+  expect shown(edit picks, "fi", commands) == "find file filter"
   expect picks.memory_count() == 1
 }
 
 test "a habit carries over to shorter and longer queries, and to no others" {
   var picks = Picks.new()
-  picks.repeat(9, "fi", "find")
-  expect picks.shown(each("f", "FIN")) == "find file filter"
-  expect picks.shown("") == "file find filter"
-  expect picks.shown(each("i", "fo")) == "file filter find"
+  pick_times(edit picks, 9, "fi", "find")
+  expect shown(edit picks, each("f", "FIN"), commands) == "find file filter"
+  expect shown(edit picks, "", commands) == "file find filter"
+  expect shown(edit picks, each("i", "fo"), commands) == "file filter find"
 }
 
 test "each context prefers its own habit, and a new one borrows from the others" {
   var picks = Picks.new()
-  picks.repeat(9, "fi", "find", context: "editor")
-  picks.repeat(4, "fi", "filter", context: "table")
-  expect picks.shown("fi", context: "editor") == "find filter file"
-  expect picks.shown("fi", context: "table") == "filter find file"
-  expect picks.shown("fi", context: "chart") == "filter find file"
+  pick_times(edit picks, 9, "fi", "find", context: "editor")
+  pick_times(edit picks, 4, "fi", "filter", context: "table")
+  expect shown(edit picks, "fi", commands, context: "editor") == "find filter file"
+  expect shown(edit picks, "fi", commands, context: "table") == "filter find file"
+  expect shown(edit picks, "fi", commands, context: "chart") == "filter find file"
 }
 
 test "a new habit replaces an old one, and both fade in the end" {
   var picks = Picks.new()
-  picks.repeat(40, "fi", "find")
-  picks.repeat(3, "fi", "filter", on_day: 56)
-  expect picks.shown("fi", on_day: 56) == "filter find file"
+  pick_times(edit picks, 40, "fi", "find")
+  pick_times(edit picks, 3, "fi", "filter", at: day(56))
+  expect shown(edit picks, "fi", commands, now: day(56)) == "filter find file"
 
   // With both habits gone, "file" is ahead by just the margin, so it takes one more point to lead.
-  expect picks.shown("fi", on_day: 400) == "filter file find"
+  expect shown(edit picks, "fi", commands, now: day(400)) == "filter file find"
   expect picks.rerank("fi", scored([("filter", 80), ("file", 91)]), "", day(400))[0].id == "file"
 }
 
 test "a picked item that isn't a candidate doesn't appear" {
   var picks = Picks.new()
-  picks.repeat(9, "fi", "finish")
-  expect picks.shown("fi") == "file filter find"
+  pick_times(edit picks, 9, "fi", "finish")
+  expect shown(edit picks, "fi", commands) == "file filter find"
 }
 
 test "ids are compared exactly, for credit, for the lead and for forgetting" {
   other = each("Café", " café", "cafe\u{301}", "caf", "")
   var picks = Picks.new()
-  picks.repeat(1, "q", "café")
+  pick_times(edit picks, 1, "q", "café")
   expect picks.first_of("q", [("café", 50)]) == "café"
   expect picks.first_of("q", [(other, 50), ("a", 51)]) == "a"
   picks.forget(other)
@@ -83,7 +69,7 @@ test "ids are compared exactly, for credit, for the lead and for forgetting" {
 
 test "candidates that share an id all come back, and all rise" {
   var picks = Picks.new()
-  picks.repeat(1, "", "a")
+  pick_times(edit picks, 1, "", "a")
   expect picks.rerank("", scored([("a", 1), ("b", 9), ("a", 2), ("a", 1)]), "", day(0))
     == scored([("a", 2), ("a", 1), ("a", 1), ("b", 9)])
 }
@@ -92,7 +78,7 @@ test "the greatest and least scores and points don't overflow" {
   most = Int.max_value()
   least = Int.min_value()
   var picks = Picks.new(Settings { pick_points: most })
-  picks.repeat(9, "", "low")
+  pick_times(edit picks, 9, "", "low")
   expect picks.rerank("", scored([("high", most), ("low", least)]), "", day(0))
     == scored([("low", least), ("high", most)])
 }
@@ -132,13 +118,13 @@ test "picks are worth the caller's points times their square root" {
   pick_points = each(0, 1, 19, 21, 1_000_000_000_000)
   root = each(1, 2, 3, 100)
   var picks = Picks.new(Settings { pick_points })
-  picks.repeat(root * root, "q", "b")
+  pick_times(edit picks, root * root, "q", "b")
   expect picks.is_worth(root * pick_points, day(0))
 }
 
 test "two new habits both grow when the memory is full of one-offs from a moment ago" {
   var picks = Picks.new(Settings { limit: 5 })
-  for n in 0..5 { picks.repeat(1, "once", "one-off {n}") }
+  for n in 0..5 { pick_times(edit picks, 1, "once", "one-off {n}") }
   for n in 1..=16 {
     picks.pick("q", "b", "", day(0) + 1s * n)
     picks.pick("z", "zoom", "", day(0) + 1s * n)
@@ -150,20 +136,20 @@ test "two new habits both grow when the memory is full of one-offs from a moment
 test "picks fade by the caller's half-life" {
   half_life = each(1ms, 1500ms, 1h, 24h * 3650)
   var picks = Picks.new(Settings { half_life })
-  picks.repeat(4, "q", "b")
+  pick_times(edit picks, 4, "q", "b")
   expect picks.is_worth(20, day(0) + half_life * 2)
   expect picks.is_worth(10, day(0) + half_life * 4)
 }
 
 test "a half-life is rounded down to whole milliseconds" {
   var picks = Picks.new(Settings { half_life: 1999us })
-  picks.repeat(4, "q", "b")
+  pick_times(edit picks, 4, "q", "b")
   expect picks.is_worth(20, day(0) + 2ms)
 }
 
 test "picks that are dated in the future fade with their distance from now" {
   var picks = Picks.new(Settings { half_life: 1h })
-  picks.repeat(4, "q", "b")
+  pick_times(edit picks, 4, "q", "b")
   expect picks.is_worth(40, day(0) - 1h)
   expect picks.is_worth(20, day(0) - 3h)
   expect picks.is_worth(10, day(0) - 5h)
@@ -171,11 +157,11 @@ test "picks that are dated in the future fade with their distance from now" {
 
 test "picks that are dated ahead don't lower their item today" {
   var picks = Picks.new()
-  picks.repeat(20, "q", "b")
+  pick_times(edit picks, 20, "q", "b")
   expect picks.first_of("q", [("a", 100), ("b", 50)]) == "b"
   days_ahead = each(1..=300)
   for step in 1..=4 {
-    picks.repeat(1, "q", "b", on_day: step * days_ahead)
+    pick_times(edit picks, 1, "q", "b", at: day(step * days_ahead))
     expect picks.first_of("q", [("a", 100), ("b", 50)]) == "b"
   }
 }
@@ -184,9 +170,9 @@ test "picks that are dated ahead don't lower their item today" {
 test "a pick that discards a challenger's memory keeps the old leader above its item" {
   var picks = Picks.new(Settings { limit: 1, pick_points: 4 })
   expect picks.first_of("q", [("leader", 50)]) == "leader"
-  picks.repeat(1, "q", "challenger")
+  pick_times(edit picks, 1, "q", "challenger")
   var unpicked = copy picks
-  picks.repeat(1, "q", "item")
+  pick_times(edit picks, 1, "q", "item")
 
   candidates = scored([("leader", 50), ("challenger", 58), ("item", 52)])
   expect unpicked.rerank("q", candidates, "", day(0))[1].id == "item"
@@ -195,10 +181,10 @@ test "a pick that discards a challenger's memory keeps the old leader above its 
 
 test "picking two items in turn doesn't swap them back and forth" {
   var picks = Picks.new()
-  picks.repeat(1, "q", "b")
+  pick_times(edit picks, 1, "q", "b")
   for item in ["a", "a", "b", "b", "a", "a", "b", "b"] {
     expect picks.first_of("q", [("a", 50), ("b", 50)]) == "b"
-    picks.repeat(1, "q", item)
+    pick_times(edit picks, 1, "q", item)
   }
 }
 
@@ -235,18 +221,18 @@ test "past the limit, the leader that was shown longest ago is dropped" {
 
 test "a forgotten item loses its credit everywhere, and the others keep theirs" {
   var picks = Picks.new()
-  picks.repeat(9, "fi", "find")
-  picks.repeat(9, "f", "find", context: "editor")
-  picks.repeat(4, "fi", "filter")
+  pick_times(edit picks, 9, "fi", "find")
+  pick_times(edit picks, 9, "f", "find", context: "editor")
+  pick_times(edit picks, 4, "fi", "filter")
   picks.forget("find")
   expect picks.memory_count() == 1
-  expect picks.shown("fi") == "filter file find"
-  expect picks.shown("f", context: "editor") == "filter file find"
+  expect shown(edit picks, "fi", commands) == "filter file find"
+  expect shown(edit picks, "f", commands, context: "editor") == "filter file find"
 }
 
 test "a forgotten item loses its lead, and other leaders keep theirs" {
   var picks = Picks.new()
-  picks.repeat(1, "q", "b")
+  pick_times(edit picks, 1, "q", "b")
   expect picks.first_of("q", [("a", 51), ("b", 50)]) == "b"
   expect picks.first_of("z", [("c", 50)]) == "c"
   picks.forget("b")
@@ -258,7 +244,7 @@ test "a forgotten item loses its lead, and other leaders keep theirs" {
 test "forgetting doesn't hand the lead back to the leader that was overtaken" {
   var picks = Picks.new()
   expect picks.first_of("q", [("a", 50), ("b", 45)]) == "a"
-  picks.repeat(1, "q", "b")
+  pick_times(edit picks, 1, "q", "b")
   expect picks.first_of("q", [("a", 50), ("b", 45)]) == "b"
   picks.forget("b")
   expect picks.first_of("q", [("a", 50), ("b", 45), ("c", 51)]) == "c"
@@ -267,7 +253,7 @@ test "forgetting doesn't hand the lead back to the leader that was overtaken" {
 test "forgetting doesn't take the lead from the item's successor" {
   var picks = Picks.new()
   expect picks.first_of("q", [("a", 50), ("b", 45)]) == "a"
-  picks.repeat(1, "q", "b")
+  pick_times(edit picks, 1, "q", "b")
   expect picks.first_of("q", [("a", 50), ("b", 45)]) == "b"
   expect picks.first_of("q", [("a", 50), ("c", 51)]) == "c"
   picks.forget("b")
@@ -276,38 +262,38 @@ test "forgetting doesn't take the lead from the item's successor" {
 
 test "forgetting the only item leaves no trace of it" {
   var picks = Picks.new()
-  picks.repeat(9, "fi", "find")
-  expect picks.shown("fi") == "find file filter"
+  pick_times(edit picks, 9, "fi", "find")
+  expect shown(edit picks, "fi", commands) == "find file filter"
   picks.forget("find")
   expect picks == Picks.new()
 }
 
 test "saving and loading keeps the memories, the leaders and the settings" {
   var picks = Picks.new(Settings { limit: 7, half_life: 1h, pick_points: 30, lead_margin: 2 })
-  picks.repeat(4, "fi", "find", context: "editor")
+  pick_times(edit picks, 4, "fi", "find", context: "editor")
   for hours in 0..3 { picks.pick("z", "zoom", "", day(0) + 1h * hours) }
   expect picks.first_of("q", [("a", 50)]) == "a"
-  var loaded = bytes.try_decode<Picks>(bytes.encode(picks)) else panic("it should load")
+  var loaded = reloaded(picks)
   expect loaded == picks
-  expect loaded.shown("fi", context: "editor") == "find file filter"
+  expect shown(edit loaded, "fi", commands, context: "editor") == "find file filter"
   expect loaded.first_of("q", [("a", 50), ("b", 51)]) == "a"
 }
 
 test "bytes that the first version saved still load" {
-  saved = codec.from_hex(
+  loaded = load_hex(
     "857d03c684dfa0ebba93f2021c0060d71d14181e82e158eeeba2031971dd96deac8219cecdde1a0050551961"
       + "51822d8dfb9c42666946656469746f724466696e648219cecdde1a005415196151822d8dfb9c417a40447a6f"
       + "6f6d0782e158eeeba102dd96deac822d8dfb9c417140416107"
-  ) else panic("it's hex")
+  )
 
+  at = day(8) - 4h
   var picks = Picks.new(Settings { limit: 7, half_life: 24h, pick_points: 30, lead_margin: 2 })
-  picks.repeat(4, "fi", "find", context: "editor")
-  picks.repeat(1, "z", "zoom")
+  pick_times(edit picks, 4, "fi", "find", "editor", at)
+  picks.pick("z", "zoom", "", at)
   expect picks.first_of("q", [("a", 50)]) == "a"
   picks.forget("nothing")  // An earlier save has nothing to undo.
 
   // Nor does it say how many picks each memory has had.
-  loaded = bytes.try_decode<Picks>(saved) else panic("it should load")
   expect loaded.limit() == 7 and Picks { ..loaded, memories: picks.memories } == picks
   expect loaded.memories.all == picks.memories.all.map(memory => {
     Memory { ..memory, picks: Count { ..memory.picks, ceiling: max_weight } }
@@ -316,14 +302,14 @@ test "bytes that the first version saved still load" {
 
 test "damaged bytes are either refused or safe to use" {
   var picks = Picks.new(Settings { limit: 2 })
-  for item in ["file", "find"] { picks.repeat(2, "fi", item) }
-  expect picks.shown("fi") == "file find filter"
-  picks.repeat(1, "fi", "find", on_day: 30)
+  for item in ["file", "find"] { pick_times(edit picks, 2, "fi", item) }
+  expect shown(edit picks, "fi", commands) == "file find filter"
+  pick_times(edit picks, 1, "fi", "find", at: day(30))
 
   // The last pick joins a memory, replaces one or adds one.
   change = each("join", "replace", "add")
   if change == "add" { picks.forget("file") }
-  if change != "join" { picks.repeat(1, "z", "zoom") }
+  if change != "join" { pick_times(edit picks, 1, "z", "zoom") }
   should_undo = each(false, true)
   saved = bytes.encode(picks)
   for at in 0..saved.size {
@@ -333,8 +319,8 @@ test "damaged bytes are either refused or safe to use" {
       damaged[at] = u8(byte)
       var loaded = bytes.try_decode<Picks>(damaged) else continue
       if should_undo { _ = loaded.undo() }
-      loaded.repeat(1, "f", "filter")
-      expect loaded.rerank("fi", commands(), "", day(0)).size == 3
+      pick_times(edit loaded, 1, "f", "filter")
+      expect loaded.rerank("fi", scored(commands), "", day(0)).size == 3
       expect loaded.memory_count() <= loaded.memories.limit
     }
   }

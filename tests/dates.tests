@@ -1,13 +1,9 @@
 // Picks that are reported late, or dated ahead.
 import remembered_picks { Entry, Picks, Selection, Settings }
-import ./helpers { load_hex, noon, shown }
+import ./helpers { day, load_hex, pick_times, shown }
 
 // A half-life begins at this moment, on 14 January 2027.
-fn midnight() -> Moment { noon(7) - 12h }
-
-fn Picks.repeat(edit self, times: Int, query: Str, item: Str, at: Moment) {
-  for _ in 0..times { @pick(query, item, "", at) }
-}
+fn midnight() -> Moment { day(7) - 12h }
 
 // Each memory is written as "item/typed weight".
 fn Picks.rows(self, now: Moment) -> Text {
@@ -17,7 +13,7 @@ fn Picks.rows(self, now: Moment) -> Text {
 test "a pick that's a second late joins its memory or takes it over, and a habit stays" {
   query = each("Fi", "fil")
   var picks = Picks.new(Settings { limit: 2 })
-  picks.repeat(100, "z", "z", midnight())
+  pick_times(edit picks, 100, "z", "z", at: midnight())
   picks.pick("FI", "b", "", midnight())
   picks.pick(query, "b", "", midnight() - 1s)
   expect picks.rows(midnight()) == "z/z 100000, b/{query} 1999"
@@ -36,12 +32,12 @@ test "a pick joins from the start of the half-life before, and no earlier" {
 
 test "a pick joins until the end of the sixteenth half-life after, and no later" {
   var picks = Picks.new()
-  picks.pick("FI", "b", "", noon(0))
+  picks.pick("FI", "b", "", day(0))
   var later = copy picks
-  picks.pick("Fi", "b", "", noon(230))
-  expect picks.rows(noon(230)) == "b/Fi 1000"
-  later.pick("Fi", "b", "", noon(231))
-  expect later.rows(noon(231)) == "b/Fi 1000, b/FI 0"
+  picks.pick("Fi", "b", "", day(230))
+  expect picks.rows(day(230)) == "b/Fi 1000"
+  later.pick("Fi", "b", "", day(231))
+  expect later.rows(day(231)) == "b/Fi 1000, b/FI 0"
 }
 
 // This is how far into a half-life a pick is.
@@ -56,10 +52,10 @@ test "in a full memory, a pick from the half-life before leaves the rows that on
 ) {
   var picks = Picks.new(Settings { limit: 4 })
   for n, (tens, minutes) in habits {
-    picks.repeat(10 * tens, "z", "habit {n}", midnight() + 1m * minutes)
+    pick_times(edit picks, 10 * tens, "z", "habit {n}", at: midnight() + 1m * minutes)
   }
 
-  picks.repeat(count, "fi", "b", midnight() + 1m * latest)
+  pick_times(edit picks, count, "fi", "b", at: midnight() + 1m * latest)
   query = each("fi", "f", "file", "go")
   context = each("", "ed")
   var on_time = copy picks
@@ -67,26 +63,26 @@ test "in a full memory, a pick from the half-life before leaves the rows that on
   picks.pick(query, "b", context, midnight() - 24h * 14 + 1m * late)
 
   // Only b's weight differs, by what the late pick has lost to fading.
-  rows = picks.list(Selection {}, noon(21))
-  expected = on_time.list(Selection {}, noon(21))
+  rows = picks.list(Selection {}, day(21))
+  expected = on_time.list(Selection {}, day(21))
   expect rows[..3] == expected[..3] and rows.size == 4
   expect Entry { ..rows[3], weight: expected[3].weight } == expected[3]
   expect 0 <= expected[3].weight - rows[3].weight < 750
 }
 
 test "a pick that's dated ahead weighs no more than a fresh one" {
-  at = noon(each(1, 6, 13, 20))
+  at = day(each(1, 6, 13, 20))
   var picks = Picks.new()
   picks.pick("fi", "b", "", at)
-  expect picks.rows(noon(0)) == "b/fi 1000" and picks.rows(at) == "b/fi 1000"
-  expect shown(edit picks, "fi", [("a", 75), ("b", 50)], now: noon(0)) == "a b"
+  expect picks.rows(day(0)) == "b/fi 1000" and picks.rows(at) == "b/fi 1000"
+  expect shown(edit picks, "fi", [("a", 75), ("b", 50)]) == "a b"
 }
 
 test "a habit with two picks that are dated ahead weighs no more than all its picks would fresh" {
   var picks = Picks.new()
-  picks.repeat(64, "fi", "b", noon(0))
-  for on_day in [14, 28, 42] { picks.pick("fi", "b", "", noon(on_day)) }
-  expect 33000 <= picks.list(Selection {}, noon(14))[0].weight <= 67000
+  pick_times(edit picks, 64, "fi", "b")
+  for on_day in [14, 28, 42] { picks.pick("fi", "b", "", day(on_day)) }
+  expect 33000 <= picks.list(Selection {}, day(14))[0].weight <= 67000
 }
 
 // The version before ceilings saved this, after three picks of b on day 0 and one on day 20.
@@ -98,29 +94,29 @@ test "an earlier save's memory weighs as it did, and its last pick can be undone
       + "e158eeeb6019e803"
   )
 
-  expect picks.rows(noon(0)) == "b/fi 4266" and picks.rows(noon(20)) == "b/fi 2172"
+  expect picks.rows(day(0)) == "b/fi 4266" and picks.rows(day(20)) == "b/fi 2172"
   expect picks.undo()
-  expect picks.rows(noon(0)) == "b/fi 3000"
+  expect picks.rows(day(0)) == "b/fi 3000"
 }
 
 // These three are under "Limits" in README.md.
 fn with_faded_habit() -> Picks {
   var picks = Picks.new()
-  picks.repeat(64, "fi", "b", noon(-140))
-  expect picks.rows(noon(0)) == "b/fi 62"
+  pick_times(edit picks, 64, "fi", "b", at: day(-140))
+  expect picks.rows(day(0)) == "b/fi 62"
   picks
 }
 
 test "one pick that's dated ahead can add nearly two to a habit that has faded" {
   var picks = with_faded_habit()
-  picks.pick("fi", "b", "", noon(20))
-  expect picks.rows(noon(0)) == "b/fi 2011"
+  picks.pick("fi", "b", "", day(20))
+  expect picks.rows(day(0)) == "b/fi 2011"
 }
 
 test "picks in two future half-lives can bring back all of a habit that has faded" {
   var picks = with_faded_habit()
-  for on_day in [14, 28] { picks.pick("fi", "b", "", noon(on_day)) }
-  expect picks.rows(noon(0)) == "b/fi 66000"
+  for on_day in [14, 28] { picks.pick("fi", "b", "", day(on_day)) }
+  expect picks.rows(day(0)) == "b/fi 66000"
 }
 
 type HoursAgo = Int where 0 <= it <= 2000

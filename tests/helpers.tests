@@ -1,19 +1,57 @@
-// Short ways to write moments, lists and memories.
+// Short ways to write moments, queries, picks, lists and saves, which all the tests share.
 import bytes
 import codec
-import remembered_picks { Candidate, Picks, Selection }
+import remembered_picks { Candidate, Picks, Selection, Settings }
 
-pub fn day(n: Int) -> Moment { Moment.from_seconds(1_800_000_000) + 24h * n }
+// Day 0 is noon UTC on 7 January 2027. A default half-life begins 12 hours before day 7.
+pub fn day(n: Int) -> Moment { Moment.from_seconds(1_799_323_200) + 24h * n }
 
-// Day 0 is 7 January 2027, and a half-life begins at midnight on day 7.
-pub fn noon(on_day: Int = 0) -> Moment { Moment.from_seconds(1_799_323_200) + 24h * on_day }
+pub fn xs(count: Int) -> Text { "x".repeat(count) }
+
+// Returns all of Unicode, in runs that are short enough to be kept whole.
+pub fn runs_of_every_character() -> List<Text> {
+  var runs = List<Text>()
+  for first in 0..0x110000 by 128 {
+    var run = ""
+    for code in first..first + 128 {
+      if Char.of(u32(code)) is some(char) { run.push_char(char) }
+    }
+
+    runs.push(run)
+  }
+
+  runs
+}
+
+pub fn pick_times(
+  edit picks: Picks,
+  times: Int,
+  query: Str,
+  item: Str,
+  context: Str = "",
+  at: Moment = day(0),
+) {
+  for _ in 0..times { picks.pick(query, item, context, at) }
+}
+
+// Returns new picks in which b has been picked once at each query.
+pub fn picked_at(queries: [Text], limit: Int = 1000) -> Picks {
+  var picks = Picks.new(Settings { limit })
+  for query in queries { picks.pick(query, "b", "", day(0)) }
+  picks
+}
 
 // Each memory is written as "item/query/context weight".
-pub fn listed(picks: Picks, selection: Selection = Selection {}, on_day: Int = 0) -> Text {
-  entries = picks.list(selection, day(on_day))
+pub fn listed(picks: Picks, selection: Selection = Selection {}, now: Moment = day(0)) -> Text {
+  entries = picks.list(selection, now)
   entries.map(entry => "{entry.item}/{entry.query}/{entry.context} {entry.weight}").join(", ")
 }
 
+pub fn scored(pairs: [(Str, Int)]) -> List<Candidate> {
+  pairs.map(((id, score)) => Candidate { id, score })
+}
+
+// Reranks ids with these scores, and returns them in the order that they're shown.
 pub fn shown(
   edit picks: Picks,
   query: Str,
@@ -21,8 +59,7 @@ pub fn shown(
   context: Str = "",
   now: Moment = day(0),
 ) -> Text {
-  candidates = pairs.map(((id, score)) => Candidate { id, score })
-  picks.rerank(query, candidates, context, now).map(candidate => candidate.id).join(" ")
+  picks.rerank(query, scored(pairs), context, now).map(candidate => candidate.id).join(" ")
 }
 
 // Makes an item the leader, by showing it alone.
@@ -35,3 +72,5 @@ pub fn is_saved(picks: Picks, text: Str) -> Bool { bytes.encode(picks).contains(
 pub fn load(saved: [u8]) -> Picks { bytes.try_decode<Picks>(saved) else panic("it should load") }
 
 pub fn load_hex(hex: Str) -> Picks { load(codec.from_hex(hex) else panic("it's hex")) }
+
+pub fn reloaded(picks: Picks) -> Picks { load(bytes.encode(picks)) }

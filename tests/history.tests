@@ -1,12 +1,14 @@
 // Listing and erasing what's remembered.
 import bytes
 import remembered_picks { Entry, Picks, QueryMatch, Selection, Settings }
-import ./helpers { day, is_saved, lead, listed, shown }
+import ./helpers {
+  day, is_saved, lead, listed, pick_times, picked_at, runs_of_every_character, shown, xs,
+}
 
 fn history() -> Picks {
   var picks = Picks.new()
-  for _ in 0..3 { picks.pick(" FI", "b", "", day(0)) }
-  for _ in 0..2 { picks.pick("file", "b", "ed", day(0)) }
+  pick_times(edit picks, 3, " FI", "b")
+  pick_times(edit picks, 2, "file", "b", context: "ed")
   picks.pick("go", "b", "", day(0))
   picks.pick("fi", "a", "", day(0))
   picks.pick("", "b", "", day(0))
@@ -15,9 +17,9 @@ fn history() -> Picks {
 
 test "the heaviest is listed first, and those that have faded to nothing are listed too" {
   expect listed(history()) == "b/fi/ 3000, b/file/ed 2000, a/fi/ 1000, b// 1000, b/go/ 1000"
-  expect listed(history(), on_day: 14)
+  expect listed(history(), now: day(14))
     == "b/fi/ 1500, b/file/ed 1000, a/fi/ 500, b// 500, b/go/ 500"
-  expect listed(history(), on_day: 280) == "a/fi/ 0, b// 0, b/fi/ 0, b/file/ed 0, b/go/ 0"
+  expect listed(history(), now: day(280)) == "a/fi/ 0, b// 0, b/fi/ 0, b/file/ed 0, b/go/ 0"
 }
 
 test "all that a selection gives has to match" {
@@ -52,11 +54,11 @@ test "equal weights go by item, query and context, in code point order" {
 test "memories of one item, query and context are listed one by one, even from the future" {
   var picks = Picks.new()
   for on_day in [42, 0, -56] { picks.pick("fi", "b", "", day(on_day)) }
-  expect listed(picks) == "b/fi/ 1000, b/fi/ 273, b/fi/ 62"
+  expect listed(picks) == "b/fi/ 1000, b/fi/ 383, b/fi/ 62"
 }
 
 test "a selection's query is cut like a typed one, and related ones needn't share any credit" {
-  long = "x".repeat(500)
+  long = xs(500)
   var picks = Picks.new()
   picks.pick(long + "1", "b", "", day(0))
   query: QueryMatch = each(:exactly(long + "2"), :starting_with(long + "2"), :related_to(" "))
@@ -85,19 +87,12 @@ test "what's listed selects its own memory" (
 ) {
   expect_to_select_itself(typed, item, context)
   for tail in [typed[..], "ẞİ ᾷ\u{323}", " \u{301}ệ\u{2000}한"] {
-    expect_to_select_itself("x".repeat(stem) + tail, item, context)
+    expect_to_select_itself(xs(stem) + tail, item, context)
   }
 }
 
 test "what's listed selects its own memory, for every character" {
-  for first in 0..0x110000 by 128 {
-    var typed = ""
-    for code in first..first + 128 {
-      if Char.of(u32(code)) is some(char) { typed.push_char(char) }
-    }
-
-    expect_to_select_itself(typed, "b", "")
-  }
+  for typed in runs_of_every_character() { expect_to_select_itself(typed, "b", "") }
 }
 
 test "erasing at related queries stops a suggestion here, and leaves it elsewhere" {
@@ -114,8 +109,7 @@ test "erasing at related queries stops a suggestion here, and leaves it elsewher
 }
 
 test "a selection's outer whitespace is dropped" {
-  var picks = Picks.new()
-  for query in ["git log", "github", "go"] { picks.pick(query, "b", "", day(0)) }
+  var picks = picked_at(["git log", "github", "go"])
   expect picks.erase(Selection { query: :starting_with("git ") }) == 2
   expect listed(picks) == "b/go/ 1000"
   expect picks.erase(Selection { query: :starting_with(" ") }) == 1
@@ -218,15 +212,14 @@ test "whatever led as its query was typed, erasing the only row leaves nothing i
 test "erasing a habit takes the lead that it won at a shorter query" {
   pairs = [("a", 90), ("b", 82)]
   var picks = Picks.new()
-  for _ in 0..4 { picks.pick("file", "b", "", day(0)) }
+  pick_times(edit picks, 4, "file", "b")
   expect shown(edit picks, "fi", pairs) == "b a"
   expect picks.erase(Selection { item: "b", query: :exactly("file") }) == 1
   expect shown(edit picks, "fi", pairs) == "a b"
 }
 
 test "picks that a memory took over are its own" {
-  var picks = Picks.new(Settings { limit: 1 })
-  for query in ["file", "file", "fi"] { picks.pick(query, "b", "", day(0)) }
+  var picks = picked_at(["file", "file", "fi"], limit: 1)
   expect picks.erase(Selection { query: :exactly("file") }) == 0
   expect listed(picks) == "b/fi/ 3000" and not is_saved(picks, "file")
   expect picks.erase(Selection { query: :exactly("fi") }) == 1
@@ -235,7 +228,7 @@ test "picks that a memory took over are its own" {
 
 test "picks that were taken over aren't erased with the context that they came from" {
   var picks = Picks.new(Settings { limit: 1 })
-  for _ in 0..9 { picks.pick("file", "b", "ed", day(0)) }
+  pick_times(edit picks, 9, "file", "b", context: "ed")
   picks.pick("", "b", "sh", day(0))
   expect picks.erase(Selection { context: "ed" }) == 0
   expect listed(picks) == "b//sh 10000"

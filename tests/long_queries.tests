@@ -1,49 +1,35 @@
 // Only the first 500 characters of a query count, or are kept.
 import bytes
 import codec
-import remembered_picks { Candidate, Picks }
-
-fn moment() -> Moment { Moment.from_seconds(1_800_000_000) }
-
-fn xs(count: Int) -> Text { "x".repeat(count) }
-
-fn Picks.shown(edit self, query: Str, pairs: [(Str, Int)], context: Str = "") -> Text {
-  candidates = pairs.map(((id, score)) => Candidate { id, score })
-  @rerank(query, candidates, context, moment()).map(candidate => candidate.id).join(" ")
-}
+import remembered_picks { Picks }
+import ./helpers { day, load_hex, pick_times, picked_at, reloaded, shown, xs }
 
 test "a huge paste and 29 backspaces save no more than their first 500 characters do" {
   var pasted = Picks.new(), typed = Picks.new()
   for erased in 0..30 {
-    _ = pasted.shown(xs(1_000_000 - erased), [("a", 90), ("b", 82)])
+    _ = shown(edit pasted, xs(1_000_000 - erased), [("a", 90), ("b", 82)])
   }
 
-  _ = typed.shown(xs(500), [("a", 90), ("b", 82)])
+  _ = shown(edit typed, xs(500), [("a", 90), ("b", 82)])
   expect bytes.encode(pasted).size < 1000
   expect bytes.encode(pasted) == bytes.encode(typed)
-}
-
-fn picked_at(queries: [Text]) -> Picks {
-  var picks = Picks.new()
-  for query in queries { picks.pick(query, "b", "", moment()) }
-  picks
 }
 
 test "picks tell queries apart by their 500th character, but not by their 501st" {
   var same = picked_at([xs(500) + "1", xs(500) + "2"])
   expect same.memory_count() == 1
-  expect same.shown(xs(500) + "3", [("a", 90), ("b", 65)]) == "b a"
+  expect shown(edit same, xs(500) + "3", [("a", 90), ("b", 65)]) == "b a"
 
   var different = picked_at([xs(499) + "1", xs(499) + "2"])
   expect different.memory_count() == 2
-  expect different.shown(xs(499) + "3", [("a", 90), ("b", 65)]) == "a b"
+  expect shown(edit different, xs(499) + "3", [("a", 90), ("b", 65)]) == "a b"
 }
 
 test "queries with the same first 500 characters have one leader" {
   var picks = Picks.new()
-  expect picks.shown(xs(500) + "1", [("a", 50)]) == "a"
-  expect picks.shown(xs(500) + "2", [("a", 50), ("b", 60)]) == "a b"
-  expect picks.shown(xs(500) + "2", [("a", 50), ("b", 61)]) == "b a"
+  expect shown(edit picks, xs(500) + "1", [("a", 50)]) == "a"
+  expect shown(edit picks, xs(500) + "2", [("a", 50), ("b", 60)]) == "a b"
+  expect shown(edit picks, xs(500) + "2", [("a", 50), ("b", 61)]) == "b a"
 }
 
 test "whitespace doesn't count before a query, or where the cut leaves it at the end" {
@@ -59,14 +45,14 @@ test "the cut counts characters and not bytes, and an accent is one of its own" 
 
 test "a prefix's share goes by the length that was kept" {
   var picks = Picks.new()
-  for _ in 0..40 { picks.pick(xs(1_000_000), "b", "", moment()) }
-  expect picks.shown(xs(99), [("a", 39), ("b", 0), ("c", 41)]) == "c b a"
+  pick_times(edit picks, 40, xs(1_000_000), "b")
+  expect shown(edit picks, xs(99), [("a", 39), ("b", 0), ("c", 41)]) == "c b a"
 }
 
 test "ids and contexts are kept whole" {
   var picks = Picks.new()
-  for last in ["1", "2"] { picks.pick("q", xs(500) + last, "", moment()) }
-  for last in ["1", "2"] { picks.pick("q", "b", xs(500) + last, moment()) }
+  for last in ["1", "2"] { picks.pick("q", xs(500) + last, "", day(0)) }
+  for last in ["1", "2"] { picks.pick("q", "b", xs(500) + last, day(0)) }
   expect picks.memory_count() == 4
 }
 
@@ -76,16 +62,15 @@ fn load_earlier_save() -> Picks {
   hex = "857d03c684dfa0ebba93f20a1d0040c7a119011482e158eeeba2031971dd96deac8319cecdde67fc1a00841119"
     + "d005e0822d8dfb9c59f501X314041628319cecdde67fc1a00841119d005e0822d8dfb9c59f501X3240416219e8"
     + "0382e158eeeba202dd96deac822d8dfb9c59f501X31404163822d8dfb9c59f501X3240416419e803"
-  saved = codec.from_hex(hex.replace("X", codec.hex(xs(500)))) else panic("it's hex")
-  bytes.try_decode<Picks>(saved) else panic("it should load")
+  load_hex(hex.replace("X", codec.hex(xs(500))))
 }
 
 test "an earlier save keeps every memory, and the leader that was shown last" {
   var picks = load_earlier_save()
   expect picks.memory_count() == 2
-  expect bytes.try_decode<Picks>(bytes.encode(picks)) == picks
-  expect picks.shown(xs(500), [("c", 55), ("d", 50)]) == "d c"
-  expect picks.shown(xs(500), [("a", 90), ("b", 65)]) == "b a"
+  expect reloaded(picks) == picks
+  expect shown(edit picks, xs(500), [("c", 55), ("d", 50)], now: day(8) - 4h) == "d c"
+  expect shown(edit picks, xs(500), [("a", 90), ("b", 65)], now: day(8) - 4h) == "b a"
 }
 
 test "forgetting an earlier save's last leader doesn't uncover the one before it" {

@@ -1,6 +1,7 @@
 // Runs generated sessions on the package, and on a slow model that shares no code with it.
 import bytes { Bytes }
 import remembered_picks { Candidate, Entry, Picks, Selection, Settings }
+import ./helpers { load, reloaded, xs }
 
 // There are few of each, so that steps often overlap.
 table Query | text: Str {
@@ -290,7 +291,7 @@ test "it ranks just as the model does" (
   steps: List<Step>,
 ) {
   settings = Settings { limit, half_life: Duration.from_ms(half_life), pick_points, lead_margin }
-  for stem in ["", "x".repeat(stem_length)] {
+  for stem in ["", xs(stem_length)] {
     var picks = Picks.new(settings)
     var model = Model { limit, half_life, pick_points, lead_margin, now: start }
     compare(edit picks, edit model, steps, stem)
@@ -316,7 +317,7 @@ test "whatever the clock does, a leader waits just as in the model" (
     compare(edit picks, edit model, [rerank], "")
     if should_pick_and_undo {
       compare(edit picks, edit model, [:pick(place, :plain, :b), rerank], "")
-      picks = bytes.try_decode<Picks>(bytes.encode(picks)) else panic("it should load")
+      picks = reloaded(picks)
       expect picks.undo() and model.undo()
     }
   }
@@ -377,7 +378,7 @@ test "after an earlier save is loaded, it ranks just as the model does" (
   shown: List<(Place, Item)>,
   steps: List<Step>,
 ) {
-  stem = "x".repeat(stem_length)
+  stem = xs(stem_length)
   var model = Model { limit, half_life: 1000, pick_points: 20, lead_margin, now: 0 }
   var memories = OldMemories { limit, all: [] }, leaders = OldLeaders { limit, all: [] }
 
@@ -399,7 +400,7 @@ test "after an earlier save is loaded, it ranks just as the model does" (
   }
 
   saved = bytes.encode(OldSave { half_life: 1s, pick_points: 20, lead_margin, memories, leaders })
-  var picks = bytes.try_decode<Picks>(saved) else panic("it should load")
+  var picks = load(saved)
   saved_again = bytes.try_decode<NewSave>(bytes.encode(picks)) else panic("that's the layout")
   expect saved_again.last_pick is none
   expect saved_again.leaders.all == model.saved_leaders()
@@ -456,7 +457,7 @@ test "it lists, erases and undoes just as the model does" (
   stem_length: StemLength?,
   rounds: List<Round>,
 ) {
-  stem = "x".repeat(stem_length else 0)
+  stem = xs(stem_length else 0)
   var picks = Picks.new(Settings { limit, half_life: Duration.from_ms(half_life) })
   var model = Model { limit, half_life, pick_points: 20, lead_margin: 10, now: start }
   for round in rounds {
@@ -467,9 +468,7 @@ test "it lists, erases and undoes just as the model does" (
       compare(edit picks, edit model, [:rerank(place, style, [(item, 0)])], stem)
     }
 
-    if round.should_reload {
-      picks = bytes.try_decode<Picks>(bytes.encode(picks)) else panic("it should load")
-    }
+    if round.should_reload { picks = reloaded(picks) }
 
     // However the round ends, try undoing it in a copy.
     var undone = copy picks, undone_model = copy model
@@ -576,7 +575,7 @@ test "whatever the clock does, an item's rows weigh no more than its picks would
   for (visit, should_undo) in visits {
     picks.visit(visit)
     if should_undo { expect picks.undo() } else { counts[Int(visit.item)] += 1 }
-    picks = bytes.try_decode<Picks>(bytes.encode(picks)) else panic("it should load")
+    picks = reloaded(picks)
     for item in Item.all {
       rows = picks.list(Selection { item: item.name }, at_hour(now))
       expect rows.sum(row => row.weight) <= 1000 * counts[Int(item)]

@@ -2,7 +2,7 @@
 import bytes
 import codec
 import remembered_picks { Picks, Selection }
-import ./helpers { load_hex, noon, shown }
+import ./helpers { day, load_hex, shown }
 
 test "today's save has just these bytes, with a wait, two spellings and a pick to undo" {
   hex = "867d03c684d99adfa0ebba93f20a1d0040c7a11901863138b4399c6f2073dd96deace0e060c31a2000846521"
@@ -11,16 +11,16 @@ test "today's save has just these bytes, with a wait, two spellings and a pick t
     + "58eeeba103b439dd96deac1e00102c94796406822d8dfb9c42666940416219e803"
 
   var made = Picks.new()
-  expect shown(edit made, "fi", [("b", 82)], now: noon(0)) == "b"
-  expect shown(edit made, "fi", [("a", 90), ("b", 82)], now: noon(0)) == "b a"
-  for query in ["GO", "Go"] { made.pick(query, "c", "", noon(0)) }
+  expect shown(edit made, "fi", [("b", 82)]) == "b"
+  expect shown(edit made, "fi", [("a", 90), ("b", 82)]) == "b a"
+  for query in ["GO", "Go"] { made.pick(query, "c", "", day(0)) }
   expect codec.hex(bytes.encode(made)) == hex
 
   var picks = load_hex(hex)
-  expect picks.list(Selection {}, noon(0)).map(row => "{row.item}/{row.typed} {row.weight}")
+  expect picks.list(Selection {}, day(0)).map(row => "{row.item}/{row.typed} {row.weight}")
     == ["c/Go 2000"]
   expect picks.undo()
-  expect picks.list(Selection {}, noon(0)).map(row => "{row.item}/{row.typed} {row.weight}")
+  expect picks.list(Selection {}, day(0)).map(row => "{row.item}/{row.typed} {row.weight}")
     == ["c/GO 1000"]
-  expect shown(edit picks, "fi", [("a", 90), ("b", 82)], now: noon(14)) == "a b"
+  expect shown(edit picks, "fi", [("a", 90), ("b", 82)], now: day(14)) == "a b"
 }

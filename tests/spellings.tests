@@ -1,31 +1,25 @@
 // Each memory gives its query as it was typed for its last pick.
 import bytes
-import remembered_picks { Picks, Selection, Settings }
+import remembered_picks { Picks, Selection }
 import unicode
-import ./helpers { is_saved, load, load_hex, noon, shown }
-
-fn picked_at(queries: [Str], limit: Int = 1000) -> Picks {
-  var picks = Picks.new(Settings { limit })
-  for query in queries { picks.pick(query, "b", "", noon()) }
-  picks
-}
+import ./helpers { day, is_saved, load_hex, picked_at, reloaded, runs_of_every_character, shown }
 
 // Each memory is written as "item/query/typed weight".
 fn Picks.history(self) -> Text {
-  entries = @list(Selection {}, noon())
+  entries = @list(Selection {}, day(0))
   entries.map(entry => "{entry.item}/{entry.query}/{entry.typed} {entry.weight}").join(", ")
 }
 
 test "a query is listed with its capitals and its outer spaces" {
   var picks = picked_at([" README "])
-  picks.pick("Straße", "c", "", noon())
-  picks.pick("  ", "d", "", noon())
+  picks.pick("Straße", "c", "", day(0))
+  picks.pick("  ", "d", "", day(0))
   expect picks.history() == "b/readme/ README  1000, c/strasse/Straße 1000, d//   1000"
 }
 
 test "spellings share a memory, which has the last one that was picked and not shown" {
   var picks = picked_at(["FI", "Fi"])
-  picks.pick("fI", "a", "", noon())
+  picks.pick("fI", "a", "", day(0))
   expect picks.history() == "b/fi/Fi 2000, a/fi/fI 1000"
   expect shown(edit picks, "FI ", [("a", 50), ("b", 50)]) == "b a"
   expect picks.history() == "b/fi/Fi 2000, a/fi/fI 1000"
@@ -38,20 +32,20 @@ test "a query is listed with its own encoding of accents" {
 
 test "the pick that was reported last gives the spelling, even if it's dated earlier" {
   var picks = picked_at(["FI"])
-  picks.pick("Fi", "b", "", noon() - 1s)
-  expect picks.list(Selection {}, noon()).map(entry => entry.typed) == ["Fi"]
+  picks.pick("Fi", "b", "", day(0) - 1s)
+  expect picks.list(Selection {}, day(0)).map(entry => entry.typed) == ["Fi"]
 }
 
 test "a pick that starts a second memory of its query leaves the first one's spelling" {
   var picks = picked_at(["FI"])
-  picks.pick("Fi", "b", "", noon() - 24h * 28)
+  picks.pick("Fi", "b", "", day(0) - 24h * 28)
   expect picks.history() == "b/fi/FI 1000, b/fi/Fi 250"
 }
 
 test "undo brings back the spelling from before the pick, even after a save" {
   first = each("FI", "Fi", "fi")
   second = each("FI", "Fi", "fi")
-  var picks = load(bytes.encode(picked_at([first, second])))
+  var picks = reloaded(picked_at([first, second]))
   expect picks.history() == "b/fi/{second} 2000"
   expect picks.undo()
   expect picks.history() == "b/fi/{first} 1000"
@@ -74,8 +68,8 @@ test "the order and selections go by the kept query" {
 test "memories that differ only in spelling are listed in the order that they were made" {
   first = each("FI", "fi")
   var picks = Picks.new()
-  picks.pick(first, "b", "", noon() - 24h * 9000)
-  picks.pick("Fi", "b", "", noon() - 24h * 8000)
+  picks.pick(first, "b", "", day(0) - 24h * 9000)
+  picks.pick("Fi", "b", "", day(0) - 24h * 8000)
   expect picks.history() == "b/fi/{first} 0, b/fi/Fi 0"
 }
 
@@ -112,7 +106,7 @@ test "an earlier save's memory is spelled as its kept query, until it's picked a
   expect picks.history() == "b/fi/fi 2000"
   expect picks.undo()
   expect picks.history() == "b/fi/fi 1000"
-  picks.pick("Fi", "b", "", noon())
+  picks.pick("Fi", "b", "", day(0))
   expect picks.history() == "b/fi/Fi 2000"
 }
 
@@ -149,20 +143,15 @@ test "whatever is typed, a spelling is a start of it, with no more than the kept
   stem: StemLength?,
 ) {
   typed = "X".repeat(stem else 0) + tail
-  entry = picked_at([typed]).list(Selection {}, noon())[0]
+  entry = picked_at([typed]).list(Selection {}, day(0))[0]
   expect entry.typed.char_count() <= 500
   expect entry.typed == typed or unicode.trim(typed).starts_with(entry.typed)
-  expect entry.query.starts_with(picked_at([entry.typed]).list(Selection {}, noon())[0].query)
+  expect entry.query.starts_with(picked_at([entry.typed]).list(Selection {}, day(0))[0].query)
   if typed.char_count() <= 100 { expect entry.typed == typed }
 }
 
 test "every character is listed as it was typed" {
-  for first in 0..0x110000 by 128 {
-    var typed = ""
-    for code in first..first + 128 {
-      if Char.of(u32(code)) is some(char) { typed.push_char(char) }
-    }
-
-    expect picked_at([typed]).list(Selection {}, noon())[0].typed == typed
+  for typed in runs_of_every_character() {
+    expect picked_at([typed]).list(Selection {}, day(0))[0].typed == typed
   }
 }

@@ -1,8 +1,7 @@
 // Taking back the pick that was reported last.
 import bytes
-import codec
 import remembered_picks { Picks, Selection, Settings }
-import ./helpers { day, is_saved, lead, listed, load, shown }
+import ./helpers { day, is_saved, lead, listed, load_hex, picked_at, reloaded, shown }
 
 test "undo takes back a pick and the leads that it won, even after a save" {
   pairs = [("a", 50), ("c", 55), ("b", 45)]
@@ -14,7 +13,7 @@ test "undo takes back a pick and the leads that it won, even after a save" {
   for query in ["fi", "f"] { expect shown(edit picks, query, pairs) == "b c a" }
   lead(edit picks, "x", "a")
 
-  picks = load(bytes.encode(picks))
+  picks = reloaded(picks)
   expect picks.undo()
   expect picks.memory_count() == 0
   expect shown(edit picks, "fi", pairs) == "a c b"
@@ -40,8 +39,7 @@ test "undo brings back a memory and a leader that were dropped to make room" {
 }
 
 test "undo gives back the picks that were taken over" {
-  var picks = Picks.new(Settings { limit: 1 })
-  for query in ["file", "file", "fi"] { picks.pick(query, "b", "", day(0)) }
+  var picks = picked_at(["file", "file", "fi"], limit: 1)
   expect listed(picks) == "b/fi/ 3000"
   expect picks.undo()
   expect listed(picks) == "b/file/ 2000"
@@ -105,14 +103,13 @@ test "what was kept for undo leaves the save at the next pick" {
 
 // The version before undo saved this, after the picks in `with_discarded_secret`.
 test "an earlier version's save has nothing to undo" {
-  saved = codec.from_hex(
+  var picks = load_hex(
     "857d03c684dfa0ebba93f20a1d0040c7a119011482e158eeeba1031971dd96deac8319cecdde67fc1a008411"
       + "19d005e0822d8dfb9c42676f4041620182e158eeeb6001"
-  ) else panic("it's hex")
+  )
 
-  var picks = load(saved)
   expect not picks.undo()
-  expect listed(picks) == "b/go/ 1000"
+  expect listed(picks, now: day(8) - 4h) == "b/go/ 1000"
 }
 
 test "an old lead survives undo if it was shown again, but not if it was lost and won back" {

@@ -1,12 +1,11 @@
 // A leader that's behind keeps its place for a half-life.
-import bytes
 import remembered_picks { Picks, Settings }
-import ./helpers { load, load_hex, noon, shown }
+import ./helpers { day, load_hex, reloaded, shown }
 
 // Returns picks in which b leads at "fi".
 fn led_by_b(settings: Settings = Settings {}) -> Picks {
   var picks = Picks.new(settings)
-  expect shown(edit picks, "fi", [("b", 82)], now: noon(0)) == "b"
+  expect shown(edit picks, "fi", [("b", 82)]) == "b"
   picks
 }
 
@@ -19,64 +18,64 @@ test "a third result that's picked once a week comes first after five weeks" {
   var picks = Picks.new()
   for on_day in 0..=77 by 7 {
     expected = if on_day == 0 { "a c b" } else if on_day <= 28 { "a b c" } else { "b a c" }
-    expect shown(edit picks, "fi", [("a", 90), ("c", 78), ("b", 65)], now: noon(on_day)) == expected
-    picks.pick("fi", "b", "", noon(on_day))
+    expect shown(edit picks, "fi", [("a", 90), ("c", 78), ("b", 65)], now: day(on_day)) == expected
+    picks.pick("fi", "b", "", day(on_day))
   }
 }
 
 test "a leader gives way after a whole half-life behind, and the new one has no wait" {
   var picks = led_by_b()
-  expect picks.close_list(noon(1)) == "b a"
-  picks = load(bytes.encode(picks))
-  expect picks.close_list(noon(15) - 1ms) == "b a"
-  expect picks.close_list(noon(15)) == "a b"
-  expect shown(edit picks, "fi", [("a", 90), ("b", 95)], now: noon(15)) == "a b"
+  expect picks.close_list(day(1)) == "b a"
+  picks = reloaded(picks)
+  expect picks.close_list(day(15) - 1ms) == "b a"
+  expect picks.close_list(day(15)) == "a b"
+  expect shown(edit picks, "fi", [("a", 90), ("b", 95)], now: day(15)) == "a b"
 }
 
 test "a tie ends the wait, even one that's over" {
   tied_on = each(10, 15)
   var picks = led_by_b()
-  expect picks.close_list(noon(1)) == "b a"
-  expect shown(edit picks, "fi", [("a", 82), ("b", 82)], now: noon(tied_on)) == "b a"
-  expect picks.close_list(noon(15)) == "b a"
-  expect picks.close_list(noon(29)) == "a b"
+  expect picks.close_list(day(1)) == "b a"
+  expect shown(edit picks, "fi", [("a", 82), ("b", 82)], now: day(tied_on)) == "b a"
+  expect picks.close_list(day(15)) == "b a"
+  expect picks.close_list(day(29)) == "a b"
 }
 
 test "an empty list, or one at another query or context, leaves the wait as it is" {
   var picks = led_by_b()
-  expect picks.close_list(noon(1)) == "b a"
-  expect shown(edit picks, "fi", [], now: noon(2)) == ""
-  expect shown(edit picks, "f", [("b", 82)], now: noon(2)) == "b"
-  expect shown(edit picks, "fi", [("b", 82)], context: "ed", now: noon(2)) == "b"
-  expect picks.close_list(noon(15)) == "a b"
+  expect picks.close_list(day(1)) == "b a"
+  expect shown(edit picks, "fi", [], now: day(2)) == ""
+  expect shown(edit picks, "f", [("b", 82)], now: day(2)) == "b"
+  expect shown(edit picks, "fi", [("b", 82)], context: "ed", now: day(2)) == "b"
+  expect picks.close_list(day(15)) == "a b"
 }
 
 test "a leader isn't behind another candidate with its own id" {
   var picks = led_by_b()
-  expect shown(edit picks, "fi", [("b", 82), ("a", 90), ("b", 91)], now: noon(1)) == "b a b"
-  expect picks.close_list(noon(15)) == "b a"
+  expect shown(edit picks, "fi", [("b", 82), ("a", 90), ("b", 91)], now: day(1)) == "b a b"
+  expect picks.close_list(day(15)) == "b a"
 }
 
 test "undo restores the wait with its leader, even after a save" {
   var picks = led_by_b()
-  expect picks.close_list(noon(1)) == "b a"
-  picks.pick("fi", "b", "", noon(2))
-  expect picks.close_list(noon(2)) == "b a"
-  picks = load(bytes.encode(picks))
+  expect picks.close_list(day(1)) == "b a"
+  picks.pick("fi", "b", "", day(2))
+  expect picks.close_list(day(2)) == "b a"
+  picks = reloaded(picks)
   expect picks.undo()
-  expect picks.close_list(noon(15)) == "a b"
+  expect picks.close_list(day(15)) == "a b"
 }
 
 test "a list that's dated before the start of the wait moves it back" {
   var picks = led_by_b()
-  expect picks.close_list(noon(1000)) == "b a"
-  expect picks.close_list(noon(1)) == "b a"
-  expect picks.close_list(noon(15)) == "a b"
+  expect picks.close_list(day(1000)) == "b a"
+  expect picks.close_list(day(1)) == "b a"
+  expect picks.close_list(day(15)) == "a b"
 }
 
 test "the wait is the caller's half-life, rounded down to whole milliseconds" {
   var picks = led_by_b(Settings { half_life: 2999us })
-  start = noon(1) + 900us
+  start = day(1) + 900us
   expect picks.close_list(start) == "b a"
   expect picks.close_list(start + 1999us) == "b a"
   expect picks.close_list(start + 2ms) == "a b"
@@ -87,25 +86,25 @@ test "forgetting an item doesn't end the wait that its pick began for another le
   is_shown_again = each(false, true)
   pairs = [("a", 90), ("b", 75)]
   var picks = Picks.new()
-  expect shown(edit picks, "fi", pairs, now: noon(0)) == "a b"
-  picks.pick("fi", "b", "", noon(0))
-  expect shown(edit picks, "fi", pairs, now: noon(0)) == "a b"
+  expect shown(edit picks, "fi", pairs) == "a b"
+  picks.pick("fi", "b", "", day(0))
+  expect shown(edit picks, "fi", pairs) == "a b"
   picks.forget("b")
 
   // Only a list in which a isn't behind ends it.
-  if is_shown_again { expect shown(edit picks, "fi", pairs, now: noon(1)) == "a b" }
+  if is_shown_again { expect shown(edit picks, "fi", pairs, now: day(1)) == "a b" }
   expected = if is_shown_again { "a c" } else { "c a" }
-  expect shown(edit picks, "fi", [("a", 90), ("c", 95)], now: noon(14)) == expected
+  expect shown(edit picks, "fi", [("a", 90), ("c", 95)], now: day(14)) == expected
 }
 
 test "undo doesn't end the wait that its pick began at another query" {
   pairs = [("a", 90), ("b", 82)]
   var picks = Picks.new()
-  expect shown(edit picks, "f", pairs, now: noon(0)) == "a b"
-  picks.pick("fi", "b", "", noon(0))
-  expect shown(edit picks, "f", pairs, now: noon(0)) == "a b"
+  expect shown(edit picks, "f", pairs) == "a b"
+  picks.pick("fi", "b", "", day(0))
+  expect shown(edit picks, "f", pairs) == "a b"
   expect picks.undo()
-  expect shown(edit picks, "f", [("a", 90), ("c", 95)], now: noon(14)) == "c a"
+  expect shown(edit picks, "f", [("a", 90), ("c", 95)], now: day(14)) == "c a"
 }
 
 // The version before waits wrote each of these saves. It had shown b alone, and then the close list
@@ -118,8 +117,8 @@ test "an earlier save's leader has no wait yet" {
   )
 
   expect picks.undo() and picks.memory_count() == 0
-  expect picks.close_list(noon(100)) == "b a"
-  expect picks.close_list(noon(114)) == "a b"
+  expect picks.close_list(day(100)) == "b a"
+  expect picks.close_list(day(114)) == "a b"
 }
 
 // It had then picked b at "fi".
@@ -130,8 +129,8 @@ test "nor has the leader that an earlier save kept for undo" {
       + "40416219e80382e158eeeba102dd96deac822d8dfb9c42666940416219e803"
   )
 
-  expect shown(edit picks, "fi", [("a", 90)], now: noon(1)) == "a"
+  expect shown(edit picks, "fi", [("a", 90)], now: day(1)) == "a"
   expect picks.undo() and picks.memory_count() == 0
-  expect picks.close_list(noon(100)) == "b a"
-  expect picks.close_list(noon(114)) == "a b"
+  expect picks.close_list(day(100)) == "b a"
+  expect picks.close_list(day(114)) == "a b"
 }
