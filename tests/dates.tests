@@ -1,14 +1,9 @@
 // Picks that are reported late, or dated ahead.
 import remembered_picks { Entry, Picks, Selection, Settings }
-import ./helpers { day, load_hex, pick_times, shown }
+import ./helpers { day, listed, load_hex, pick_times, shown }
 
 // A half-life begins at this moment, on 14 January 2027.
 fn midnight() -> Moment { day(7) - 12h }
-
-// Each memory is written as "item/typed weight".
-fn Picks.rows(self, now: Moment) -> Text {
-  @list(Selection {}, now).map(entry => "{entry.item}/{entry.typed} {entry.weight}").join(", ")
-}
 
 test "a pick that's a second late joins its memory or takes it over, and a habit stays" {
   query = each("Fi", "fil")
@@ -16,18 +11,18 @@ test "a pick that's a second late joins its memory or takes it over, and a habit
   pick_times(edit picks, 100, "z", "z", at: midnight())
   picks.pick("FI", "b", "", midnight())
   picks.pick(query, "b", "", midnight() - 1s)
-  expect picks.rows(midnight()) == "z/z 100000, b/{query} 1999"
+  expect listed(picks, now: midnight()) == "z/z/z/ 100000, b/{query.lower_ascii()}/{query}/ 1999"
   expect picks.undo()
-  expect picks.rows(midnight()) == "z/z 100000, b/FI 1000"
+  expect listed(picks, now: midnight()) == "z/z/z/ 100000, b/fi/FI/ 1000"
 }
 
 test "a pick joins from the start of the half-life before, and no earlier" {
   var picks = Picks.new()
   picks.pick("fi", "b", "", midnight())
   picks.pick("fi", "b", "", midnight() - 24h * 14)
-  expect picks.rows(midnight()) == "b/fi 1500"
+  expect listed(picks, now: midnight()) == "b/fi/fi/ 1500"
   picks.pick("fi", "b", "", midnight() - 24h * 14 - 1ms)
-  expect picks.rows(midnight()) == "b/fi 1500, b/fi 499"
+  expect listed(picks, now: midnight()) == "b/fi/fi/ 1500, b/fi/fi/ 499"
 }
 
 test "a pick joins until the end of the sixteenth half-life after, and no later" {
@@ -35,9 +30,9 @@ test "a pick joins until the end of the sixteenth half-life after, and no later"
   picks.pick("FI", "b", "", day(0))
   var later = copy picks
   picks.pick("Fi", "b", "", day(230))
-  expect picks.rows(day(230)) == "b/Fi 1000"
+  expect listed(picks, now: day(230)) == "b/fi/Fi/ 1000"
   later.pick("Fi", "b", "", day(231))
-  expect later.rows(day(231)) == "b/Fi 1000, b/FI 0"
+  expect listed(later, now: day(231)) == "b/fi/Fi/ 1000, b/fi/FI/ 0"
 }
 
 // This is how far into a half-life a pick is.
@@ -74,7 +69,7 @@ test "a pick that's dated ahead weighs no more than a fresh one" {
   at = day(each(1, 6, 13, 20))
   var picks = Picks.new()
   picks.pick("fi", "b", "", at)
-  expect picks.rows(day(0)) == "b/fi 1000" and picks.rows(at) == "b/fi 1000"
+  expect listed(picks) == "b/fi/fi/ 1000" and listed(picks, now: at) == "b/fi/fi/ 1000"
   expect shown(edit picks, "fi", [("a", 75), ("b", 50)]) == "a b"
 }
 
@@ -94,29 +89,29 @@ test "an earlier save's memory weighs as it did, and its last pick can be undone
       + "e158eeeb6019e803"
   )
 
-  expect picks.rows(day(0)) == "b/fi 4266" and picks.rows(day(20)) == "b/fi 2172"
+  expect listed(picks) == "b/fi/fi/ 4266" and listed(picks, now: day(20)) == "b/fi/fi/ 2172"
   expect picks.undo()
-  expect picks.rows(day(0)) == "b/fi 3000"
+  expect listed(picks) == "b/fi/fi/ 3000"
 }
 
 // These three are under "Limits" in README.md.
 fn with_faded_habit() -> Picks {
   var picks = Picks.new()
   pick_times(edit picks, 64, "fi", "b", at: day(-140))
-  expect picks.rows(day(0)) == "b/fi 62"
+  expect listed(picks) == "b/fi/fi/ 62"
   picks
 }
 
 test "one pick that's dated ahead can add nearly two to a habit that has faded" {
   var picks = with_faded_habit()
   picks.pick("fi", "b", "", day(20))
-  expect picks.rows(day(0)) == "b/fi 2011"
+  expect listed(picks) == "b/fi/fi/ 2011"
 }
 
 test "picks in two future half-lives can bring back all of a habit that has faded" {
   var picks = with_faded_habit()
   for on_day in [14, 28] { picks.pick("fi", "b", "", day(on_day)) }
-  expect picks.rows(day(0)) == "b/fi 66000"
+  expect listed(picks) == "b/fi/fi/ 66000"
 }
 
 type HoursAgo = Int where 0 <= it <= 2000

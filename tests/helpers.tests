@@ -41,10 +41,10 @@ pub fn picked_at(queries: [Text], limit: Int = 1000) -> Picks {
   picks
 }
 
-// Each memory is written as "item/query/context weight".
+// Each memory is written as "item/query/typed/context weight".
 pub fn listed(picks: Picks, selection: Selection = Selection {}, now: Moment = day(0)) -> Text {
-  entries = picks.list(selection, now)
-  entries.map(entry => "{entry.item}/{entry.query}/{entry.context} {entry.weight}").join(", ")
+  rows = picks.list(selection, now)
+  rows.map(row => "{row.item}/{row.query}/{row.typed}/{row.context} {row.weight}").join(", ")
 }
 
 pub fn scored(pairs: [(Str, Int)]) -> List<Candidate> {

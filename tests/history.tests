@@ -5,7 +5,7 @@ import ./helpers {
   day, is_saved, lead, listed, pick_times, picked_at, runs_of_every_character, shown, xs,
 }
 
-fn history() -> Picks {
+fn with_five_memories() -> Picks {
   var picks = Picks.new()
   pick_times(edit picks, 3, " FI", "b")
   pick_times(edit picks, 2, "file", "b", context: "ed")
@@ -16,28 +16,30 @@ fn history() -> Picks {
 }
 
 test "the heaviest is listed first, and those that have faded to nothing are listed too" {
-  expect listed(history()) == "b/fi/ 3000, b/file/ed 2000, a/fi/ 1000, b// 1000, b/go/ 1000"
-  expect listed(history(), now: day(14))
-    == "b/fi/ 1500, b/file/ed 1000, a/fi/ 500, b// 500, b/go/ 500"
-  expect listed(history(), now: day(280)) == "a/fi/ 0, b// 0, b/fi/ 0, b/file/ed 0, b/go/ 0"
+  expect listed(with_five_memories())
+    == "b/fi/ FI/ 3000, b/file/file/ed 2000, a/fi/fi/ 1000, b/// 1000, b/go/go/ 1000"
+  expect listed(with_five_memories(), now: day(14))
+    == "b/fi/ FI/ 1500, b/file/file/ed 1000, a/fi/fi/ 500, b/// 500, b/go/go/ 500"
+  expect listed(with_five_memories(), now: day(280))
+    == "a/fi/fi/ 0, b/// 0, b/fi/ FI/ 0, b/file/file/ed 0, b/go/go/ 0"
 }
 
 test "all that a selection gives has to match" {
-  picks = history()
-  expect listed(picks, Selection { query: :exactly("Fi") }) == "b/fi/ 3000, a/fi/ 1000"
+  picks = with_five_memories()
+  expect listed(picks, Selection { query: :exactly("Fi") }) == "b/fi/ FI/ 3000, a/fi/fi/ 1000"
   expect listed(picks, Selection { query: :starting_with("fi") })
-    == "b/fi/ 3000, b/file/ed 2000, a/fi/ 1000"
+    == "b/fi/ FI/ 3000, b/file/file/ed 2000, a/fi/fi/ 1000"
   expect listed(picks, Selection { item: "b", query: :related_to("fi") })
-    == "b/fi/ 3000, b/file/ed 2000, b// 1000"
+    == "b/fi/ FI/ 3000, b/file/file/ed 2000, b/// 1000"
   expect listed(picks, Selection { item: "B" }) == ""
   expect listed(picks, Selection { context: each("ED", "e", " ed") }) == ""
 }
 
 test "the empty query, context and item are values like any other" {
-  expect listed(history(), Selection { query: :exactly("") }) == "b// 1000"
-  expect listed(history(), Selection { context: "" })
-    == "b/fi/ 3000, a/fi/ 1000, b// 1000, b/go/ 1000"
-  expect listed(history(), Selection { item: "" }) == ""
+  expect listed(with_five_memories(), Selection { query: :exactly("") }) == "b/// 1000"
+  expect listed(with_five_memories(), Selection { context: "" })
+    == "b/fi/ FI/ 3000, a/fi/fi/ 1000, b/// 1000, b/go/go/ 1000"
+  expect listed(with_five_memories(), Selection { item: "" }) == ""
 }
 
 test "equal weights go by item, query and context, in code point order" {
@@ -54,7 +56,7 @@ test "equal weights go by item, query and context, in code point order" {
 test "memories of one item, query and context are listed one by one, even from the future" {
   var picks = Picks.new()
   for on_day in [42, 0, -56] { picks.pick("fi", "b", "", day(on_day)) }
-  expect listed(picks) == "b/fi/ 1000, b/fi/ 383, b/fi/ 62"
+  expect listed(picks) == "b/fi/fi/ 1000, b/fi/fi/ 383, b/fi/fi/ 62"
 }
 
 test "a selection's query is cut like a typed one, and related ones needn't share any credit" {
@@ -62,7 +64,7 @@ test "a selection's query is cut like a typed one, and related ones needn't shar
   var picks = Picks.new()
   picks.pick(long + "1", "b", "", day(0))
   query: QueryMatch = each(:exactly(long + "2"), :starting_with(long + "2"), :related_to(" "))
-  expect listed(picks, Selection { query }) == "b/{long}/ 1000"
+  expect listed(picks, Selection { query }) == "b/{long}/{long}/ 1000"
 }
 
 // A listed query is folded a second time when it's given back, and that mustn't change it.
@@ -96,7 +98,7 @@ test "what's listed selects its own memory, for every character" {
 }
 
 test "erasing at related queries stops a suggestion here, and leaves it elsewhere" {
-  var picks = history()
+  var picks = with_five_memories()
   pairs = [("c", 60), ("b", 55)]
   expect shown(edit picks, "fi", pairs) == "b c"
   expect picks.erase(Selection { item: "b", query: :exactly("fi") }) == 1
@@ -111,7 +113,7 @@ test "erasing at related queries stops a suggestion here, and leaves it elsewher
 test "a selection's outer whitespace is dropped" {
   var picks = picked_at(["git log", "github", "go"])
   expect picks.erase(Selection { query: :starting_with("git ") }) == 2
-  expect listed(picks) == "b/go/ 1000"
+  expect listed(picks) == "b/go/go/ 1000"
   expect picks.erase(Selection { query: :starting_with(" ") }) == 1
 }
 
@@ -221,7 +223,7 @@ test "erasing a habit takes the lead that it won at a shorter query" {
 test "picks that a memory took over are its own" {
   var picks = picked_at(["file", "file", "fi"], limit: 1)
   expect picks.erase(Selection { query: :exactly("file") }) == 0
-  expect listed(picks) == "b/fi/ 3000" and not is_saved(picks, "file")
+  expect listed(picks) == "b/fi/fi/ 3000" and not is_saved(picks, "file")
   expect picks.erase(Selection { query: :exactly("fi") }) == 1
   expect listed(picks) == ""
 }
@@ -231,7 +233,7 @@ test "picks that were taken over aren't erased with the context that they came f
   pick_times(edit picks, 9, "file", "b", context: "ed")
   picks.pick("", "b", "sh", day(0))
   expect picks.erase(Selection { context: "ed" }) == 0
-  expect listed(picks) == "b//sh 10000"
+  expect listed(picks) == "b///sh 10000"
 }
 
 test "erasing everything keeps the settings" {

@@ -1,8 +1,8 @@
 // Saving and loading.
 import bytes
 import codec
-import remembered_picks { Picks, Selection }
-import ./helpers { day, load_hex, shown }
+import remembered_picks { Picks }
+import ./helpers { day, listed, load_hex, shown }
 
 test "today's save has just these bytes, with a wait, two spellings and a pick to undo" {
   hex = "867d03c684d99adfa0ebba93f20a1d0040c7a11901863138b4399c6f2073dd96deace0e060c31a2000846521"
@@ -17,10 +17,8 @@ test "today's save has just these bytes, with a wait, two spellings and a pick t
   expect codec.hex(bytes.encode(made)) == hex
 
   var picks = load_hex(hex)
-  expect picks.list(Selection {}, day(0)).map(row => "{row.item}/{row.typed} {row.weight}")
-    == ["c/Go 2000"]
+  expect listed(picks) == "c/go/Go/ 2000"
   expect picks.undo()
-  expect picks.list(Selection {}, day(0)).map(row => "{row.item}/{row.typed} {row.weight}")
-    == ["c/GO 1000"]
+  expect listed(picks) == "c/go/GO/ 1000"
   expect shown(edit picks, "fi", [("a", 90), ("b", 82)], now: day(14)) == "a b"
 }

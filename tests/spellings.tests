@@ -2,32 +2,28 @@
 import bytes
 import remembered_picks { Picks, Selection }
 import unicode
-import ./helpers { day, is_saved, load_hex, picked_at, reloaded, runs_of_every_character, shown }
-
-// Each memory is written as "item/query/typed weight".
-fn Picks.history(self) -> Text {
-  entries = @list(Selection {}, day(0))
-  entries.map(entry => "{entry.item}/{entry.query}/{entry.typed} {entry.weight}").join(", ")
+import ./helpers {
+  day, is_saved, listed, load_hex, picked_at, reloaded, runs_of_every_character, shown,
 }
 
 test "a query is listed with its capitals and its outer spaces" {
   var picks = picked_at([" README "])
   picks.pick("Straße", "c", "", day(0))
   picks.pick("  ", "d", "", day(0))
-  expect picks.history() == "b/readme/ README  1000, c/strasse/Straße 1000, d//   1000"
+  expect listed(picks) == "b/readme/ README / 1000, c/strasse/Straße/ 1000, d//  / 1000"
 }
 
 test "spellings share a memory, which has the last one that was picked and not shown" {
   var picks = picked_at(["FI", "Fi"])
   picks.pick("fI", "a", "", day(0))
-  expect picks.history() == "b/fi/Fi 2000, a/fi/fI 1000"
+  expect listed(picks) == "b/fi/Fi/ 2000, a/fi/fI/ 1000"
   expect shown(edit picks, "FI ", [("a", 50), ("b", 50)]) == "b a"
-  expect picks.history() == "b/fi/Fi 2000, a/fi/fI 1000"
+  expect listed(picks) == "b/fi/Fi/ 2000, a/fi/fI/ 1000"
 }
 
 test "a query is listed with its own encoding of accents" {
-  expect picked_at(["Caf\u{e9}"]).history() == "b/cafe\u{301}/Caf\u{e9} 1000"
-  expect picked_at(["Caf\u{e9}", "CAFE\u{301}"]).history() == "b/cafe\u{301}/CAFE\u{301} 2000"
+  expect listed(picked_at(["Caf\u{e9}"])) == "b/cafe\u{301}/Caf\u{e9}/ 1000"
+  expect listed(picked_at(["Caf\u{e9}", "CAFE\u{301}"])) == "b/cafe\u{301}/CAFE\u{301}/ 2000"
 }
 
 test "the pick that was reported last gives the spelling, even if it's dated earlier" {
@@ -39,30 +35,30 @@ test "the pick that was reported last gives the spelling, even if it's dated ear
 test "a pick that starts a second memory of its query leaves the first one's spelling" {
   var picks = picked_at(["FI"])
   picks.pick("Fi", "b", "", day(0) - 24h * 28)
-  expect picks.history() == "b/fi/FI 1000, b/fi/Fi 250"
+  expect listed(picks) == "b/fi/FI/ 1000, b/fi/Fi/ 250"
 }
 
 test "undo brings back the spelling from before the pick, even after a save" {
   first = each("FI", "Fi", "fi")
   second = each("FI", "Fi", "fi")
   var picks = reloaded(picked_at([first, second]))
-  expect picks.history() == "b/fi/{second} 2000"
+  expect listed(picks) == "b/fi/{second}/ 2000"
   expect picks.undo()
-  expect picks.history() == "b/fi/{first} 1000"
+  expect listed(picks) == "b/fi/{first}/ 1000"
 }
 
 test "a memory that takes over another's picks has its own spelling, until it's undone" {
   var picks = picked_at(["File", "File", "FI"], limit: 1)
-  expect picks.history() == "b/fi/FI 3000"
+  expect listed(picks) == "b/fi/FI/ 3000"
   expect picks.undo()
-  expect picks.history() == "b/file/File 2000"
+  expect listed(picks) == "b/file/File/ 2000"
 }
 
 test "the order and selections go by the kept query" {
   var picks = picked_at(["Zoo", "apple"])
-  expect picks.history() == "b/apple/apple 1000, b/zoo/Zoo 1000"
+  expect listed(picks) == "b/apple/apple/ 1000, b/zoo/Zoo/ 1000"
   expect picks.erase(Selection { query: :exactly("ZOO") }) == 1
-  expect picks.history() == "b/apple/apple 1000"
+  expect listed(picks) == "b/apple/apple/ 1000"
 }
 
 test "memories that differ only in spelling are listed in the order that they were made" {
@@ -70,7 +66,7 @@ test "memories that differ only in spelling are listed in the order that they we
   var picks = Picks.new()
   picks.pick(first, "b", "", day(0) - 24h * 9000)
   picks.pick("Fi", "b", "", day(0) - 24h * 8000)
-  expect picks.history() == "b/fi/{first} 0, b/fi/Fi 0"
+  expect listed(picks) == "b/fi/{first}/ 0, b/fi/Fi/ 0"
 }
 
 test "no spelling of what's erased or forgotten stays in the save" {
@@ -89,7 +85,7 @@ test "a huge paste that's picked saves no more than its first 500 characters do"
   start = "X".repeat(500)
   huge = each(start + "Y".repeat(1_000_000), " ".repeat(1_000_000) + start, start + " ".repeat(999))
   picks = picked_at([huge, huge])
-  expect picks.history() == "b/{start.lower_ascii()}/{start} 2000"
+  expect listed(picks) == "b/{start.lower_ascii()}/{start}/ 2000"
   expect bytes.encode(picks) == bytes.encode(picked_at([start, start]))
 }
 
@@ -103,11 +99,11 @@ test "an earlier save's memory is spelled as its kept query, until it's picked a
       + "19cf05e0822d8dfb9c42666940416219e80382e158eeeb6019e803"
   )
 
-  expect picks.history() == "b/fi/fi 2000"
+  expect listed(picks) == "b/fi/fi/ 2000"
   expect picks.undo()
-  expect picks.history() == "b/fi/fi 1000"
+  expect listed(picks) == "b/fi/fi/ 1000"
   picks.pick("Fi", "b", "", day(0))
-  expect picks.history() == "b/fi/Fi 2000"
+  expect listed(picks) == "b/fi/Fi/ 2000"
 }
 
 // It had picked at "GO" and then at "FI".
@@ -118,9 +114,9 @@ test "an earlier save's last pick can be undone if it added a memory" {
       + "19cecdde67fc1a00901819cf05e0822d8dfb9c42666940416219e80382e158eeeb6019e803"
   )
 
-  expect picks.history() == "b/fi/fi 1000, b/go/go 1000"
+  expect listed(picks) == "b/fi/fi/ 1000, b/go/go/ 1000"
   expect picks.undo()
-  expect picks.history() == "b/go/go 1000"
+  expect listed(picks) == "b/go/go/ 1000"
 }
 
 // With a limit of 1, it had picked at "File" twice and then at "FI".
@@ -131,9 +127,9 @@ test "an earlier save's last pick can be undone if it took over a memory" {
       + "eba1031971dd96deac8319cecdde67fc1a00b04919cf05e0822d8dfb9c4266694041620182e158eeeb6001"
   )
 
-  expect picks.history() == "b/fi/fi 3000"
+  expect listed(picks) == "b/fi/fi/ 3000"
   expect picks.undo()
-  expect picks.history() == "b/file/file 2000"
+  expect listed(picks) == "b/file/file/ 2000"
 }
 
 type StemLength = Int where 490 <= it <= 500

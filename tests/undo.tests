@@ -34,15 +34,15 @@ test "undo brings back a memory and a leader that were dropped to make room" {
   picks.pick("fi", "b", "", day(0))
   for query in ["fi", "go"] { expect shown(edit picks, query, pairs) == "c a b" }
   expect picks.undo()
-  expect listed(picks) == "a/fi/ 1000"
+  expect listed(picks) == "a/fi/fi/ 1000"
   expect shown(edit picks, "fi", pairs) == "a c b"
 }
 
 test "undo gives back the picks that were taken over" {
   var picks = picked_at(["file", "file", "fi"], limit: 1)
-  expect listed(picks) == "b/fi/ 3000"
+  expect listed(picks) == "b/fi/fi/ 3000"
   expect picks.undo()
-  expect listed(picks) == "b/file/ 2000"
+  expect listed(picks) == "b/file/file/ 2000"
 }
 
 test "a memory that comes back has its old place in the order of discarding" {
@@ -50,7 +50,7 @@ test "a memory that comes back has its old place in the order of discarding" {
   for (query, item) in [("p", "a"), ("q", "b"), ("r", "c")] { picks.pick(query, item, "", day(0)) }
   expect picks.undo()
   picks.pick("s", "d", "", day(0))
-  expect listed(picks) == "b/q/ 1000, d/s/ 1000"
+  expect listed(picks) == "b/q/q/ 1000, d/s/s/ 1000"
 }
 
 test "the pick that was reported last is undone, whatever its date, and no other is" {
@@ -75,7 +75,7 @@ fn with_discarded_secret() -> Picks {
 test "a memory that's kept for undo isn't counted, listed or ranked" {
   var picks = with_discarded_secret()
   expect is_saved(picks, "secret")
-  expect picks.memory_count() == 1 and listed(picks) == "b/go/ 1000"
+  expect picks.memory_count() == 1 and listed(picks) == "b/go/go/ 1000"
   expect shown(edit picks, "secret", [("c", 50), ("a", 50)]) == "c a"
 }
 
@@ -84,7 +84,7 @@ test "any forget ends the chance to undo, and what was kept for it leaves the sa
   picks.forget(each("a", "nothing"))
   expect not is_saved(picks, "secret")
   expect not picks.undo()
-  expect listed(picks) == "b/go/ 1000"
+  expect listed(picks) == "b/go/go/ 1000"
 }
 
 test "any erase ends the chance to undo, and what was kept for it leaves the save" {
@@ -92,7 +92,7 @@ test "any erase ends the chance to undo, and what was kept for it leaves the sav
   expect picks.erase(Selection { query: :exactly(each("secret", "nothing")) }) == 0
   expect not is_saved(picks, "secret")
   expect not picks.undo()
-  expect listed(picks) == "b/go/ 1000"
+  expect listed(picks) == "b/go/go/ 1000"
 }
 
 test "what was kept for undo leaves the save at the next pick" {
@@ -109,7 +109,7 @@ test "an earlier version's save has nothing to undo" {
   )
 
   expect not picks.undo()
-  expect listed(picks, now: day(8) - 4h) == "b/go/ 1000"
+  expect listed(picks, now: day(8) - 4h) == "b/go/go/ 1000"
 }
 
 test "an old lead survives undo if it was shown again, but not if it was lost and won back" {
