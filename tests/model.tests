@@ -2,23 +2,10 @@
 import bytes { Bytes }
 import remembered_picks { Candidate, Entry, Picks, Selection, Settings }
 import ./helpers { load, reloaded, xs }
-
-// There are few of each, so that steps often overlap.
-table Query | text: Str {
-  empty     | ""
-  f         | "f"
-  fi        | "fi"
-  fil       | "fil"
-  fo        | "fo"
+import ./inputs {
+  Context, HalfLifeMs, Item, Place, Query, Score, SmallLimit, SmallPoints, StartMs, Style,
 }
-
-type Context = editor | shell
-type Item = a | b | c | d
-type Score = Int where 0 <= it <= 40
-type SmallLimit = Int where 1 <= it <= 6
-type SmallPoints = Int where 0 <= it <= 40
-type HalfLifeMs = Int where 1 <= it <= 10_000_000_000
-type StartMs = Int where -2_000_000_000_000 <= it <= 2_000_000_000_000
+import ./layout { Save, SavedLeader, SavedPrompt }
 
 // A wait is in hundredths of a half-life. The longest is too long for a memory to take a pick.
 type Wait = Int where 0 <= it <= 1800
@@ -26,26 +13,12 @@ type Wait = Int where 0 <= it <= 1800
 // So is how late a pick is reported.
 type Delay = Int where 0 <= it <= 250
 
-data Place { query: Query, context: Context }
-
 type Step =
   | pick(Place, Style, Item)
   | late_pick(Place, Style, Item, Delay)
   | rerank(Place, Style, List<(Item, Score)>)
   | forget(Item)
   | wait(Wait)
-
-// How a query is spelled. The model only uses that for the text that it lists.
-type Style = plain | capitals | indented | padded
-
-fn Style.spell(self, query: Str) -> Text {
-  match self {
-    :plain => query
-    :capitals => query.upper_ascii()
-    :indented => " " + query
-    :padded => " {query.replace("f", "F")}  "
-  }
-}
 
 // What counts of a query, and where it was typed. Queries here are of small ASCII letters.
 data Prompt { query: Text, context: Context }
@@ -332,22 +305,6 @@ data OldSave is Bytes {
   leaders: OldLeaders,
 }
 
-// This is today's layout, when there's nothing to undo.
-data NewSave is Bytes {
-  half_life: Duration,
-  pick_points: Int,
-  lead_margin: Int,
-  memories: NewMemories,
-  leaders: NewLeaders,
-  last_pick: Int?,
-}
-
-data NewMemories { limit: Int, all: List<NewMemory> }
-data NewMemory { item: Text, prompt: OldPrompt, picks: NewCount, spelling: Text? }
-data NewCount { weight: Int, period: Int, past: OldPast?, ceiling: Int }
-data NewLeaders { limit: Int, all: List<NewLeader> }
-data NewLeader { prompt: OldPrompt, item: Text, behind_since: Moment? }
-
 data OldMemories { limit: Int, all: List<OldMemory> }
 data OldMemory { item: Text, prompt: OldPrompt, picks: OldCount }
 data OldCount { weight: Int, period: Int, past: OldPast? = none }
@@ -356,13 +313,13 @@ data OldLeaders { limit: Int, all: List<OldLeader> }
 data OldLeader { prompt: OldPrompt, item: Text }
 data OldPrompt { query: Text, context: Text }
 
-fn Place.whole(self, stem: Str) -> OldPrompt {
-  OldPrompt { query: stem + @query.text, context: @context.name }
+fn whole_prompt(place: Place, stem: Str) -> OldPrompt {
+  OldPrompt { query: stem + place.query.text, context: place.context.name }
 }
 
-fn Model.saved_leaders(self) -> List<NewLeader> {
-  @leaders.map(((prompt, item)) => NewLeader {
-    prompt: OldPrompt { query: prompt.query, context: prompt.context.name },
+fn Model.saved_leaders(self) -> List<SavedLeader> {
+  @leaders.map(((prompt, item)) => SavedLeader {
+    prompt: SavedPrompt { query: prompt.query, context: prompt.context.name },
     item: item.name,
     behind_since: @waits.get(prompt).map(since => Moment.from_ms(since)),
   })
@@ -385,7 +342,7 @@ test "after an earlier save is loaded, it ranks just as the model does" (
   // Every memory stays, with its picks, and is spelled as its kept query.
   for (place, item, count) in picked.first_items(limit) {
     picks = OldCount { weight: count << 20, period: 0 }
-    memories.all.push(OldMemory { item: item.name, prompt: place.whole(stem), picks })
+    memories.all.push(OldMemory { item: item.name, prompt: whole_prompt(place, stem), picks })
     prompt = counted(stem + place.query.text, place.context)
     model.pick_count += 1
     times = List.filled(count, 0)
@@ -394,14 +351,14 @@ test "after an earlier save is loaded, it ranks just as the model does" (
 
   // Of the leaders that now have the same prompt, the last one stays.
   for (place, item) in shown.first_items(limit) {
-    leaders.all.retain(leader => leader.prompt != place.whole(stem))
-    leaders.all.push(OldLeader { prompt: place.whole(stem), item: item.name })
+    leaders.all.retain(leader => leader.prompt != whole_prompt(place, stem))
+    leaders.all.push(OldLeader { prompt: whole_prompt(place, stem), item: item.name })
     _ = model.rerank(counted(stem + place.query.text, place.context), [(item, 0)])
   }
 
   saved = bytes.encode(OldSave { half_life: 1s, pick_points: 20, lead_margin, memories, leaders })
   var picks = load(saved)
-  saved_again = bytes.try_decode<NewSave>(bytes.encode(picks)) else panic("that's the layout")
+  saved_again = Save.of(picks)
   expect saved_again.last_pick is none
   expect saved_again.leaders.all == model.saved_leaders()
   expect not picks.undo()
@@ -426,17 +383,10 @@ fn Choice.selection(self, stem: Str) -> Selection {
   selection
 }
 
-// Leaders aren't listed, so they have to be read from a save.
-fn saved_state(picks: Picks) -> NewSave {
-  var settled = copy picks
-  settled.forget("nothing")
-  bytes.try_decode<NewSave>(bytes.encode(settled)) else panic("there's nothing to undo")
-}
-
 fn expect_same_state(picks: Picks, model: Model) {
   everything = Choice { item: none, context: none, query: none }
   expect picks.list(Selection {}, Moment.from_ms(model.now)) == model.list(everything, "")
-  expect saved_state(picks).leaders.all == model.saved_leaders()
+  expect Save.without_undo(picks).leaders.all == model.saved_leaders()
 }
 
 type Ending = undo | list(Choice) | erase(Choice) | step(Step)
@@ -508,151 +458,4 @@ test "a memory whose picks span two half-lives is undone just as in the model" {
   compare(edit picks, edit model, steps, "")
   expect picks.undo() and model.undo()
   expect_same_state(picks, model)
-}
-
-// The gaps between picks are of every size, from none at all to hundreds of half-lives.
-type GapBits = Int where 0 <= it <= 40
-
-test "of items that are each picked once, the latest are the ones that are remembered" (
-  limit: SmallLimit,
-  half_life: HalfLifeMs,
-  start: StartMs,
-  gaps: List<GapBits>,
-) {
-  var picks = Picks.new(Settings { limit, half_life: Duration.from_ms(half_life) })
-  var now = Moment.from_ms(start)
-  for n, bits in gaps {
-    now += Duration.from_ms((1 << bits) - 1)
-    picks.pick("q", "item {n}", "", now)
-  }
-
-  for n in 0..gaps.size {
-    count = picks.memory_count()
-    picks.forget("item {n}")
-    was_remembered = picks.memory_count() < count
-    expect was_remembered == (n >= gaps.size - limit)
-  }
-}
-
-// Hours come in any order, and lie near each other or many half-lives apart.
-type Hour = Int where -2000 <= it <= 2000
-data Visit { place: Place, item: Item, hour: Hour }
-
-fn Picks.visit(edit self, visit: Visit) {
-  @pick(visit.place.query.text, visit.item.name, visit.place.context.name, at_hour(visit.hour))
-}
-
-fn Picks.ids(edit self, place: Place, scores: [Score; 4], hour: Int) -> List<Text> {
-  all = Item.all.map(item => Candidate { id: item.name, score: scores[Int(item)] })
-  @rerank(place.query.text, all, place.context.name, at_hour(hour)).map(candidate => candidate.id)
-}
-
-fn at_hour(hour: Int) -> Moment { Moment.epoch() + 1h * hour }
-
-test "whatever the clock does, a pick never lowers its item or passes the limit" (
-  limit: SmallLimit,
-  visits: List<(Visit, [Score; 4], Hour)>,
-) {
-  var picks = Picks.new(Settings { limit, half_life: 100h })
-  for (visit, scores, delay) in visits {
-    before = picks.ids(visit.place, scores, visit.hour + delay)
-    picks.visit(visit)
-    after = picks.ids(visit.place, scores, visit.hour + delay)
-    expect after.find(visit.item.name) is some(new)
-      and before.find(visit.item.name) is some(was)
-      and new <= was
-    expect after.sorted() == ["a", "b", "c", "d"]
-    expect picks.memory_count() <= limit
-  }
-}
-
-test "whatever the clock does, an item's rows weigh no more than its picks would fresh" (
-  limit: SmallLimit,
-  visits: List<(Visit, Bool)>,
-  now: Hour,
-) {
-  var picks = Picks.new(Settings { limit, half_life: 1000h }), counts = [0; 4]
-  for (visit, should_undo) in visits {
-    picks.visit(visit)
-    if should_undo { expect picks.undo() } else { counts[Int(visit.item)] += 1 }
-    picks = reloaded(picks)
-    for item in Item.all {
-      rows = picks.list(Selection { item: item.name }, at_hour(now))
-      expect rows.sum(row => row.weight) <= 1000 * counts[Int(item)]
-    }
-  }
-}
-
-test "whatever the clock does and whatever is shown, undo gives back the list that was picked from" (
-  limit: SmallLimit,
-  visits: List<(Visit, [Score; 4], Hour)>,
-  between: List<(Place, [Score; 4], Hour)>,
-) {
-  var picks = Picks.new(Settings { limit, half_life: 100h })
-  for (visit, scores, hour) in visits {
-    before = picks.ids(visit.place, scores, hour)
-    picks.visit(visit)
-    var undone = copy picks
-    for (place, other_scores, other_hour) in between {
-      _ = undone.ids(place, other_scores, other_hour)
-    }
-
-    expect undone.undo()
-    expect undone.ids(visit.place, scores, hour) == before
-  }
-}
-
-test "while there's room, forgetting an item is the same as never picking it" (
-  visits: List<Visit>,
-  forgotten: Item,
-) {
-  settings = Settings { limit: visits.size + 1, half_life: 100h }
-  var picks = Picks.new(settings), without = Picks.new(settings)
-  for visit in visits {
-    picks.visit(visit)
-    if visit.item != forgotten { without.visit(visit) }
-  }
-
-  picks.forget(forgotten.name)
-  without.forget("nothing")  // Now neither has a pick to undo.
-  expect bytes.encode(picks) == bytes.encode(without)
-}
-
-test "with lists shown between picks, forgetting leaves just the other picks and the other leads" (
-  lead_margin: SmallPoints,
-  visits: List<(Visit, [Score; 4])>,
-  forgotten: Item,
-  next_scores: [Score; 4],
-) {
-  settings = Settings { limit: visits.size + 1, half_life: 100h, lead_margin }
-  var picks = Picks.new(settings), without = Picks.new(settings), leaders = List<(Place, Text)>()
-  for (visit, scores) in visits {
-    _ = picks.ids(visit.place, scores, visit.hour)
-    picks.visit(visit)
-    if visit.item != forgotten { without.visit(visit) }
-    leaders.retain(leader => leader.0 != visit.place)
-    leaders.push((visit.place, picks.ids(visit.place, scores, visit.hour)[0]))
-  }
-
-  // `without` has never heard of the item. It's only told which of the others were last on top.
-  for (place, id) in leaders.filter(leader => leader.1 != forgotten.name) {
-    alone = [Candidate { id, score: 0 }]
-    _ = without.rerank(place.query.text, alone, place.context.name, at_hour(0))
-  }
-
-  // They keep their waits, which `without` wasn't shown.
-  var expected = saved_state(without)
-  had = saved_state(picks).leaders.all
-  for edit leader in expected.leaders.all {
-    leader.behind_since = had.first_where(lead => lead.prompt == leader.prompt)?.behind_since
-  }
-
-  picks.forget(forgotten.name)
-  expect bytes.try_decode<NewSave>(bytes.encode(picks)) == expected
-
-  // It now only comes first where the caller scores nothing higher.
-  for (place, _) in leaders {
-    expect picks.ids(place, next_scores, 0)[0] != forgotten.name
-      or next_scores.max() == next_scores[Int(forgotten)]
-  }
 }
