@@ -30,3 +30,7 @@ pub fn Style.spell(self, query: Str) -> Text {
     :padded => " {query.replace("f", "F")}  "
   }
 }
+
+// What to list or erase.
+pub type Way = exactly | starting_with | related_to
+pub data Choice { item: Item?, context: Context?, query: (Way, Query, Style)? }
