@@ -1,7 +1,5 @@
 import bytes
-import ./fading { Count, max_weight }
-import ./memories { Memory }
-import ./tests/helpers { day, load_hex, pick_times, reloaded, scored, shown }
+import ./tests/helpers { day, pick_times, reloaded, scored, shown }
 
 const commands: List<(Str, Int)> = [("file", 90), ("filter", 80), ("find", 65)]
 
@@ -277,27 +275,6 @@ test "saving and loading keeps the memories, the leaders and the settings" {
   expect loaded == picks
   expect shown(edit loaded, "fi", commands, context: "editor") == "find file filter"
   expect loaded.first_of("q", [("a", 50), ("b", 51)]) == "a"
-}
-
-test "bytes that the first version saved still load" {
-  loaded = load_hex(
-    "857d03c684dfa0ebba93f2021c0060d71d14181e82e158eeeba2031971dd96deac8219cecdde1a0050551961"
-      + "51822d8dfb9c42666946656469746f724466696e648219cecdde1a005415196151822d8dfb9c417a40447a6f"
-      + "6f6d0782e158eeeba102dd96deac822d8dfb9c417140416107"
-  )
-
-  at = day(8) - 4h
-  var picks = Picks.new(Settings { limit: 7, half_life: 24h, pick_points: 30, lead_margin: 2 })
-  pick_times(edit picks, 4, "fi", "find", "editor", at)
-  picks.pick("z", "zoom", "", at)
-  expect picks.first_of("q", [("a", 50)]) == "a"
-  picks.forget("nothing")  // An earlier save has nothing to undo.
-
-  // Nor does it say how many picks each memory has had.
-  expect loaded.limit() == 7 and Picks { ..loaded, memories: picks.memories } == picks
-  expect loaded.memories.all == picks.memories.all.map(memory => {
-    Memory { ..memory, picks: Count { ..memory.picks, ceiling: max_weight } }
-  })
 }
 
 test "damaged bytes are either refused or safe to use" {

@@ -1,10 +1,9 @@
 // Takes generated steps in the package and in the model, and expects the same answers.
-import bytes { Bytes }
 import remembered_picks { Candidate, Picks, Selection, Settings }
-import ./helpers { load, reloaded, xs }
+import ./helpers { reloaded, xs }
 import ./inputs { Choice, HalfLifeMs, Item, Place, Score, SmallLimit, SmallPoints, StartMs, Style }
 import ./layout { Save, SavedLeader, SavedPrompt }
-import ./model { Habit, Model, counted }
+import ./model { Model, counted }
 
 // A pause is in hundredths of a half-life. The longest is too long for a memory to take a pick.
 type Pause = Int where 0 <= it <= 1800
@@ -12,7 +11,7 @@ type Pause = Int where 0 <= it <= 1800
 // So is how late a pick is reported.
 type Delay = Int where 0 <= it <= 250
 
-type Step =
+pub type Step =
   | pick(Place, Style, Item)
   | late_pick(Place, Style, Item, Delay)
   | rerank(Place, Style, List<(Item, Score)>)
@@ -24,7 +23,7 @@ fn candidates(entries: [(Item, Score)]) -> List<Candidate> {
 }
 
 // Takes each step in the package and in the model. Every query begins with the stem.
-fn compare(edit picks: Picks, edit model: Model, steps: [Step], stem: Str) {
+pub fn compare(edit picks: Picks, edit model: Model, steps: [Step], stem: Str) {
   for step in steps {
     now = Moment.from_ms(model.now)
     match step {
@@ -61,13 +60,13 @@ fn compare(edit picks: Picks, edit model: Model, steps: [Step], stem: Str) {
   }
 }
 
-fn expect_same_state(picks: Picks, model: Model) {
+pub fn expect_same_state(picks: Picks, model: Model) {
   everything = Choice { item: none, context: none, query: none }
   expect picks.list(Selection {}, Moment.from_ms(model.now)) == model.list(everything, "")
   expect Save.without_undo(picks).leaders.all == saved_leaders(model)
 }
 
-fn saved_leaders(model: Model) -> List<SavedLeader> {
+pub fn saved_leaders(model: Model) -> List<SavedLeader> {
   model.leaders.map(((prompt, item)) => SavedLeader {
     prompt: SavedPrompt { query: prompt.query, context: prompt.context.name },
     item: item.name,
@@ -76,7 +75,7 @@ fn saved_leaders(model: Model) -> List<SavedLeader> {
 }
 
 // After such a stem, the 500th character can fall anywhere in a query, or before it.
-type StemLength = Int where 497 <= it <= 501
+pub type StemLength = Int where 497 <= it <= 501
 
 test "it ranks just as the model does" (
   limit: SmallLimit,
@@ -119,69 +118,6 @@ test "whatever the clock does, a leader waits just as in the model" (
       expect picks.undo() and model.undo()
     }
   }
-}
-
-// This is the layout of the saves that kept whole queries.
-data OldSave is Bytes {
-  half_life: Duration,
-  pick_points: Int,
-  lead_margin: Int,
-  memories: OldMemories,
-  leaders: OldLeaders,
-}
-
-data OldMemories { limit: Int, all: List<OldMemory> }
-data OldMemory { item: Text, prompt: OldPrompt, picks: OldCount }
-data OldCount { weight: Int, period: Int, past: OldPast? = none }
-data OldPast { weight: Int, period: Int, peak: Int, first_period: Int }
-data OldLeaders { limit: Int, all: List<OldLeader> }
-data OldLeader { prompt: OldPrompt, item: Text }
-data OldPrompt { query: Text, context: Text }
-
-fn whole_prompt(place: Place, stem: Str) -> OldPrompt {
-  OldPrompt { query: stem + place.query.text, context: place.context.name }
-}
-
-type PickCount = Int where 1 <= it <= 9
-
-test "after an earlier save is loaded, it ranks just as the model does" (
-  limit: SmallLimit,
-  lead_margin: SmallPoints,
-  stem_length: StemLength,
-  picked: List<(Place, Item, PickCount)>,
-  shown: List<(Place, Item)>,
-  steps: List<Step>,
-) {
-  stem = xs(stem_length)
-  var model = Model { limit, half_life: 1000, pick_points: 20, lead_margin, now: 0 }
-  var memories = OldMemories { limit, all: [] }, leaders = OldLeaders { limit, all: [] }
-
-  // Every memory stays, with its picks, and is spelled as its kept query.
-  for (place, item, count) in picked.first_items(limit) {
-    picks = OldCount { weight: count << 20, period: 0 }
-    memories.all.push(OldMemory { item: item.name, prompt: whole_prompt(place, stem), picks })
-    prompt = counted(stem + place.query.text, place.context)
-    model.pick_count += 1
-    times = List.filled(count, 0)
-    model.habits.push(Habit { prompt, item, typed: prompt.query, times, began: model.pick_count })
-  }
-
-  // Of the leaders that now have the same prompt, the last one stays.
-  for (place, item) in shown.first_items(limit) {
-    leaders.all.retain(leader => leader.prompt != whole_prompt(place, stem))
-    leaders.all.push(OldLeader { prompt: whole_prompt(place, stem), item: item.name })
-    _ = model.rerank(counted(stem + place.query.text, place.context), [(item, 0)])
-  }
-
-  saved = bytes.encode(OldSave { half_life: 1s, pick_points: 20, lead_margin, memories, leaders })
-  var picks = load(saved)
-  saved_again = Save.of(picks)
-  expect saved_again.last_pick is none
-  expect saved_again.leaders.all == saved_leaders(model)
-  expect not picks.undo()
-
-  compare(edit picks, edit model, steps, stem)
-  expect_same_state(picks, model)
 }
 
 fn selection_of(choice: Choice, stem: Str) -> Selection {

@@ -1,6 +1,6 @@
 // Picks that are reported late, or dated ahead.
 import remembered_picks { Entry, Picks, Selection, Settings }
-import ./helpers { day, listed, load_hex, pick_times, shown }
+import ./helpers { day, listed, pick_times, shown }
 
 // A half-life begins at this moment, on 14 January 2027.
 fn midnight() -> Moment { day(7) - 12h }
@@ -78,20 +78,6 @@ test "a habit with two picks that are dated ahead weighs no more than all its pi
   pick_times(edit picks, 64, "fi", "b")
   for on_day in [14, 28, 42] { picks.pick("fi", "b", "", day(on_day)) }
   expect 33000 <= picks.list(Selection {}, day(14))[0].weight <= 67000
-}
-
-// The version before ceilings saved this, after three picks of b on day 0 and one on day 20.
-test "an earlier save's memory weighs as it did, and its last pick can be undone" {
-  var picks = load_hex(
-    "867d03c684d99adfa0ebba93f20a1d0040c7a119018531389c6f2073dd96deace060c24d19008319cecdde67fc"
-      + "1a00b04919cf05e0822d8dfb9c4266694041621482e158eeeba10481421971dd96deace08319cecdde67fc1a"
-      + "00444419d005840d2c164919cecdde1a00b04919cf051a00b04919cf05822d8dfb9c42666940416219e80382"
-      + "e158eeeb6019e803"
-  )
-
-  expect listed(picks) == "b/fi/fi/ 4266" and listed(picks, now: day(20)) == "b/fi/fi/ 2172"
-  expect picks.undo()
-  expect listed(picks) == "b/fi/fi/ 3000"
 }
 
 // These three are under "Limits" in README.md.

@@ -1,8 +1,7 @@
 // Only the first 500 characters of a query count, or are kept.
 import bytes
-import codec
 import remembered_picks { Picks }
-import ./helpers { day, load_hex, pick_times, picked_at, reloaded, shown, xs }
+import ./helpers { day, pick_times, picked_at, shown, xs }
 
 test "a huge paste and 29 backspaces save no more than their first 500 characters do" {
   var pasted = Picks.new(), typed = Picks.new()
@@ -54,27 +53,4 @@ test "ids and contexts are kept whole" {
   for last in ["1", "2"] { picks.pick("q", xs(500) + last, "", day(0)) }
   for last in ["1", "2"] { picks.pick("q", "b", xs(500) + last, day(0)) }
   expect picks.memory_count() == 4
-}
-
-// The version that kept whole queries saved this. It had picked "b" at X1 and at X2, and then shown
-// "c" at X1 and "d" at X2, where X is 500 x's.
-fn load_earlier_save() -> Picks {
-  hex = "857d03c684dfa0ebba93f20a1d0040c7a119011482e158eeeba2031971dd96deac8319cecdde67fc1a00841119"
-    + "d005e0822d8dfb9c59f501X314041628319cecdde67fc1a00841119d005e0822d8dfb9c59f501X3240416219e8"
-    + "0382e158eeeba202dd96deac822d8dfb9c59f501X31404163822d8dfb9c59f501X3240416419e803"
-  load_hex(hex.replace("X", codec.hex(xs(500))))
-}
-
-test "an earlier save keeps every memory, and the leader that was shown last" {
-  var picks = load_earlier_save()
-  expect picks.memory_count() == 2
-  expect reloaded(picks) == picks
-  expect shown(edit picks, xs(500), [("c", 55), ("d", 50)], now: day(8) - 4h) == "d c"
-  expect shown(edit picks, xs(500), [("a", 90), ("b", 65)], now: day(8) - 4h) == "b a"
-}
-
-test "forgetting an earlier save's last leader doesn't uncover the one before it" {
-  var picks = load_earlier_save()
-  for item in ["b", "d"] { picks.forget(item) }
-  expect bytes.encode(picks) == bytes.encode(Picks.new())
 }

@@ -2,9 +2,7 @@
 import bytes
 import remembered_picks { Picks, Selection }
 import unicode
-import ./helpers {
-  day, is_saved, listed, load_hex, picked_at, reloaded, runs_of_every_character, shown,
-}
+import ./helpers { day, is_saved, listed, picked_at, reloaded, runs_of_every_character, shown }
 
 test "a query is listed with its capitals and its outer spaces" {
   var picks = picked_at([" README "])
@@ -87,49 +85,6 @@ test "a huge paste that's picked saves no more than its first 500 characters do"
   picks = picked_at([huge, huge])
   expect listed(picks) == "b/{start.lower_ascii()}/{start}/ 2000"
   expect bytes.encode(picks) == bytes.encode(picked_at([start, start]))
-}
-
-// The version before spellings wrote each of these saves.
-
-// It had picked at "FI" twice.
-test "an earlier save's memory is spelled as its kept query, until it's picked again" {
-  var picks = load_hex(
-    "867d03c684d99adfa0ebba93f20a1d0040c7a119018531389c6f2073dd96deace060c24d19008319cecdde67fc"
-      + "1a00901819cf05e0822d8dfb9c4266694041621482e158eeeba1031971dd96deac8319cecdde67fc1a002031"
-      + "19cf05e0822d8dfb9c42666940416219e80382e158eeeb6019e803"
-  )
-
-  expect listed(picks) == "b/fi/fi/ 2000"
-  expect picks.undo()
-  expect listed(picks) == "b/fi/fi/ 1000"
-  picks.pick("Fi", "b", "", day(0))
-  expect listed(picks) == "b/fi/Fi/ 2000"
-}
-
-// It had picked at "GO" and then at "FI".
-test "an earlier save's last pick can be undone if it added a memory" {
-  var picks = load_hex(
-    "867d03c684d99adfa0ebba93f20a1d0040c7a119018531389c6f2073dd96deace060c0c35d822d8dfb9c426669"
-      + "4041621482e158eeeba2031971dd96deac8319cecdde67fc1a00901819cf05e0822d8dfb9c42676f40416283"
-      + "19cecdde67fc1a00901819cf05e0822d8dfb9c42666940416219e80382e158eeeb6019e803"
-  )
-
-  expect listed(picks) == "b/fi/fi/ 1000, b/go/go/ 1000"
-  expect picks.undo()
-  expect listed(picks) == "b/go/go/ 1000"
-}
-
-// With a limit of 1, it had picked at "File" twice and then at "FI".
-test "an earlier save's last pick can be undone if it took over a memory" {
-  var picks = load_hex(
-    "867d03c684d99adfa0ebba93f20a1d0040c7a119018531389c6f2073dd96deace060c21da000831971dd96deac"
-      + "8319cecdde67fc1a00203119cf05e0822d8dfb9c4466696c65404162822d8dfb9c4266694041621482e158ee"
-      + "eba1031971dd96deac8319cecdde67fc1a00b04919cf05e0822d8dfb9c4266694041620182e158eeeb6001"
-  )
-
-  expect listed(picks) == "b/fi/fi/ 3000"
-  expect picks.undo()
-  expect listed(picks) == "b/file/file/ 2000"
 }
 
 type StemLength = Int where 490 <= it <= 500

@@ -1,7 +1,7 @@
 // Taking back the pick that was reported last.
 import bytes
 import remembered_picks { Picks, Selection, Settings }
-import ./helpers { day, is_saved, lead, listed, load_hex, picked_at, reloaded, shown }
+import ./helpers { day, is_saved, lead, listed, picked_at, reloaded, shown }
 
 test "undo takes back a pick and the leads that it won, even after a save" {
   pairs = [("a", 50), ("c", 55), ("b", 45)]
@@ -99,17 +99,6 @@ test "what was kept for undo leaves the save at the next pick" {
   var picks = with_discarded_secret()
   picks.pick("go", each("b", "c"), "", day(0))
   expect not is_saved(picks, "secret")
-}
-
-// The version before undo saved this, after the picks in `with_discarded_secret`.
-test "an earlier version's save has nothing to undo" {
-  var picks = load_hex(
-    "857d03c684dfa0ebba93f20a1d0040c7a119011482e158eeeba1031971dd96deac8319cecdde67fc1a008411"
-      + "19d005e0822d8dfb9c42676f4041620182e158eeeb6001"
-  )
-
-  expect not picks.undo()
-  expect listed(picks, now: day(8) - 4h) == "b/go/go/ 1000"
 }
 
 test "an old lead survives undo if it was shown again, but not if it was lost and won back" {

@@ -1,6 +1,6 @@
 // A leader that's behind keeps its place for a half-life.
 import remembered_picks { Picks, Settings }
-import ./helpers { day, load_hex, reloaded, shown }
+import ./helpers { day, reloaded, shown }
 
 // Returns picks in which b leads at "fi".
 fn led_by_b(settings: Settings = Settings {}) -> Picks {
@@ -105,32 +105,4 @@ test "undo doesn't end the wait that its pick began at another query" {
   expect shown(edit picks, "f", pairs) == "a b"
   expect picks.undo()
   expect shown(edit picks, "f", [("a", 90), ("c", 95)], now: day(14)) == "c a"
-}
-
-// The version before waits wrote each of these saves. It had shown b alone, and then the close list
-// on day 1. Here it had then picked c at "go".
-test "an earlier save's leader has no wait yet" {
-  var picks = load_hex(
-    "867d03c684d99adfa0ebba93f20a1d0040c7a119018531389c6f2073dd96deace060c0c35d822d8dfb9c42676f"
-      + "4041631482e158eeeba10481421971dd96deace08319cecdde67fc1a00b41919cf05e0822d8dfb9c42676f40"
-      + "416319e80382e158eeeba102dd96deac822d8dfb9c42666940416219e803"
-  )
-
-  expect picks.undo() and picks.memory_count() == 0
-  expect picks.close_list(day(100)) == "b a"
-  expect picks.close_list(day(114)) == "a b"
-}
-
-// It had then picked b at "fi".
-test "nor has the leader that an earlier save kept for undo" {
-  var picks = load_hex(
-    "867d03c684d99adfa0ebba93f20a1d0040c7a119018531389c6f2073dd96deac416260c0c35d822d8dfb9c4266"
-      + "694041621482e158eeeba10481421971dd96deace08319cecdde67fc1a00b41919cf05e0822d8dfb9c426669"
-      + "40416219e80382e158eeeba102dd96deac822d8dfb9c42666940416219e803"
-  )
-
-  expect shown(edit picks, "fi", [("a", 90)], now: day(1)) == "a"
-  expect picks.undo() and picks.memory_count() == 0
-  expect picks.close_list(day(100)) == "b a"
-  expect picks.close_list(day(114)) == "a b"
 }
