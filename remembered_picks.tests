@@ -1,7 +1,5 @@
-import bytes
-import ./tests/helpers { day, pick_times, reloaded, scored, shown }
-
-const commands: List<(Str, Int)> = [("file", 90), ("filter", 80), ("find", 65)]
+// Ranking, leading and forgetting. The other calls are tested in tests/.
+import ./tests/helpers { commands, day, pick_times, scored, shown }
 
 test "with no picks, candidates go by score, and those that tie keep their order" {
   var picks = Picks.new()
@@ -264,41 +262,4 @@ test "forgetting the only item leaves no trace of it" {
   expect shown(edit picks, "fi", commands) == "find file filter"
   picks.forget("find")
   expect picks == Picks.new()
-}
-
-test "saving and loading keeps the memories, the leaders and the settings" {
-  var picks = Picks.new(Settings { limit: 7, half_life: 1h, pick_points: 30, lead_margin: 2 })
-  pick_times(edit picks, 4, "fi", "find", context: "editor")
-  for hours in 0..3 { picks.pick("z", "zoom", "", day(0) + 1h * hours) }
-  expect picks.first_of("q", [("a", 50)]) == "a"
-  var loaded = reloaded(picks)
-  expect loaded == picks
-  expect shown(edit loaded, "fi", commands, context: "editor") == "find file filter"
-  expect loaded.first_of("q", [("a", 50), ("b", 51)]) == "a"
-}
-
-test "damaged bytes are either refused or safe to use" {
-  var picks = Picks.new(Settings { limit: 2 })
-  for item in ["file", "find"] { pick_times(edit picks, 2, "fi", item) }
-  expect shown(edit picks, "fi", commands) == "file find filter"
-  pick_times(edit picks, 1, "fi", "find", at: day(30))
-
-  // The last pick joins a memory, replaces one or adds one.
-  change = each("join", "replace", "add")
-  if change == "add" { picks.forget("file") }
-  if change != "join" { pick_times(edit picks, 1, "z", "zoom") }
-  should_undo = each(false, true)
-  saved = bytes.encode(picks)
-  for at in 0..saved.size {
-    expect bytes.try_decode<Picks>(saved[..at]) is none
-    for byte in 0..256 {
-      var damaged = copy saved
-      damaged[at] = u8(byte)
-      var loaded = bytes.try_decode<Picks>(damaged) else continue
-      if should_undo { _ = loaded.undo() }
-      pick_times(edit loaded, 1, "f", "filter")
-      expect loaded.rerank("fi", scored(commands), "", day(0)).size == 3
-      expect loaded.memory_count() <= loaded.memories.limit
-    }
-  }
 }

@@ -47,6 +47,9 @@ pub fn listed(picks: Picks, selection: Selection = Selection {}, now: Moment = d
   rows.map(row => "{row.item}/{row.query}/{row.typed}/{row.context} {row.weight}").join(", ")
 }
 
+// What a command palette might match for "fi".
+pub const commands: List<(Str, Int)> = [("file", 90), ("filter", 80), ("find", 65)]
+
 pub fn scored(pairs: [(Str, Int)]) -> List<Candidate> {
   pairs.map(((id, score)) => Candidate { id, score })
 }
