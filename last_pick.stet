@@ -8,7 +8,8 @@ pub type LastPick {
   pub readonly item: Text,
   pub readonly prompt: Prompt,
   pub readonly change: Change,
-  // The leader at its prompt just before the pick, and the start of that leader's wait.
+  // The leader at its prompt just before the pick, which `old_leader` returns. It isn't one
+  // `Leader?` because this is the saved layout: saves from before waits have just the item here.
   pub readonly leader: Text?,
   pub readonly behind_since: Moment? = none,
   // Where the item leads now, but hasn't led without a break since before the pick.
@@ -23,6 +24,8 @@ pub fn LastPick.new(
   take change: Change,
   leaders: Leaders,
 ) -> LastPick {
+  claim result.old_leader() == leaders.get(old prompt)
+
   leader = leaders.get(prompt)
   LastPick {
     item,
@@ -34,6 +37,10 @@ pub fn LastPick.new(
   }
 }
 
+fn LastPick.old_leader(self) -> Leader? {
+  Leader { prompt: @prompt, item: try @leader, behind_since: @behind_since }
+}
+
 // Call this whenever an item comes first where it wasn't the leader.
 pub fn LastPick.note_new_leader(edit self, prompt: Prompt, item: Str) {
   if item == @item { @new_leads.add(prompt) } else { @new_leads.swap_remove(prompt) }
@@ -42,6 +49,7 @@ pub fn LastPick.note_new_leader(edit self, prompt: Prompt, item: Str) {
 // Call this whenever a leader is dropped, so that its query isn't kept or saved any longer.
 pub fn LastPick.note_dropped_leader(edit self, prompt: Prompt) { @new_leads.swap_remove(prompt) }
 
+// Takes away the item's new leads, and puts back the leader at the pick's prompt.
 pub fn LastPick.restore_leaders(self, edit leaders: Leaders) {
   claim leaders.get(@prompt) == @old_leader() and leaders.limit == old leaders.limit
   claim every lead in leaders.all {
@@ -59,8 +67,4 @@ pub fn LastPick.restore_leaders(self, edit leaders: Leaders) {
   } else {
     leaders.remove_at(Set.of([@prompt]))
   }
-}
-
-fn LastPick.old_leader(self) -> Leader? {
-  Leader { prompt: @prompt, item: try @leader, behind_since: @behind_since }
 }

@@ -1,15 +1,31 @@
-// Remembers which item was shown first at each of the prompts that were shown most recently.
+// Remembers which item was shown first at each of the prompts that were shown most recently, and
+// how long it has been behind.
 import bytes { Bytes }
 import ./fading { HalfLife }
 import ./memories { Limit }
+import ./ordering { Points }
 import ./prompts { Prompt }
 import ./selections { Matcher }
 
 // `behind_since` is the start of its wait. It's none unless it was behind in the last list.
 pub data Leader { prompt: Prompt, item: Text, behind_since: Moment? = none }
 
-pub fn Leader.is_wait_over(self, now: Moment, half_life: HalfLife) -> Bool {
-  @behind_since is some(start) and (now - start).ms() >= half_life.ms()
+// Returns how far behind a leader can be and still come first. Once it has waited for a half-life,
+// that's not at all.
+pub fn margin_for(
+  leader: Leader?,
+  now: Moment,
+  half_life: HalfLife,
+  lead_margin: Points,
+) -> Points {
+  is_wait_over = leader?.behind_since is some(start) and (now - start).ms() >= half_life.ms()
+  if is_wait_over { 0 } else { lead_margin }
+}
+
+// Returns the start of the wait after a list, given whether its first item was behind. Only the
+// old leader can be, since a new one is the best candidate, so a wait is never inherited.
+pub fn next_wait(leader: Leader?, is_first_behind: Bool, now: Moment) -> Moment? {
+  if is_first_behind { min(leader?.behind_since else now, now) } else { none }
 }
 
 // The most recently shown is last.

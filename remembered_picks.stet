@@ -160,24 +160,12 @@ pub fn Picks.rerank(
   prompt = Prompt.of(query, context)
   leader = @leaders.get(prompt)
   totals = @totals(prompt, candidates, now)
-  is_wait_over = leader is some(held) and held.is_wait_over(now, @half_life)
-  margin = if is_wait_over { 0 } else { @lead_margin }
+  margin = leaders.margin_for(leader, now, @half_life, @lead_margin)
   ranked = ordering.ranked(candidates, totals, leader?.item, margin)
 
-  // A new leader is the best candidate, so it never inherits a wait.
   first = ranked[0].id
-  behind_since: Moment? = if ordering.is_behind(candidates, totals, first) {
-    min(leader?.behind_since else now, now)
-  } else {
-    none
-  }
-
-  dropped = @leaders.set(Leader { prompt, item: first, behind_since })
-  if edit @last_pick is some(last) {
-    if dropped is some(other) { last.note_dropped_leader(other) }
-    if leader?.item != first { last.note_new_leader(prompt, first) }
-  }
-
+  behind_since = leaders.next_wait(leader, ordering.is_behind(candidates, totals, first), now)
+  @set_leader(Leader { prompt, item: first, behind_since }, leader)
   ranked
 }
 
@@ -246,6 +234,15 @@ pub fn Picks.undo(edit self) -> Bool {
   @memories.revert(last.change)
   last.restore_leaders(edit @leaders)
   true
+}
+
+// Sets the leader that follows `previous`, and tells undo which leads that changes.
+fn Picks.set_leader(edit self, shown: Leader, previous: Leader?) {
+  dropped = @leaders.set(shown)
+  if edit @last_pick is some(last) {
+    if dropped is some(prompt) { last.note_dropped_leader(prompt) }
+    if previous?.item != shown.item { last.note_new_leader(shown.prompt, shown.item) }
+  }
 }
 
 fn Picks.totals(
