@@ -106,6 +106,13 @@ fn goes_before(totals: [Total], first: Int, a: Int, b: Int) -> Bool {
   b != first and (a == first or totals[a] > totals[b] or (totals[a] == totals[b] and a < b))
 }
 
+// What went into one ranking of some candidates, and the list that came out.
+pub spec data Ranking { totals: List<Total>, leader: Text?, margin: Points, shown: List<Candidate> }
+
+pub spec fn Ranking.is_of(self, candidates: [Candidate]) -> Bool {
+  is_ranking(candidates, @totals, @leader, @margin, @shown)
+}
+
 // Whether `shown` has the right candidate in front, and then the rest from best to worst.
 pub spec fn is_ranking(
   candidates: [Candidate],

@@ -51,14 +51,8 @@ pub fn rerank_around_pick(
     ordering.favored_item_never_sinks(
       item,
       candidates,
-      from,
-      to,
-      start.leader(prompt),
-      picked.leader(prompt),
-      start.margin(prompt, now),
-      picked.margin(prompt, now),
-      before,
-      after,
+      start.ranking(prompt, candidates, now, before),
+      picked.ranking(prompt, candidates, now, after),
       place,
     )
   }
@@ -110,14 +104,8 @@ pub fn rerank_without_and_with_pick(
     ordering.favored_item_never_sinks(
       item,
       candidates,
-      from,
-      to,
-      picks.leader(prompt),
-      picked.leader(prompt),
-      picks.margin(prompt, now),
-      picked.margin(prompt, now),
-      before,
-      after,
+      picks.ranking(prompt, candidates, now, before),
+      picked.ranking(prompt, candidates, now, after),
       place,
     )
   }
@@ -536,17 +524,11 @@ pub fn rerank_around_undo(
   after = picks.rerank(query, candidates, context, now)
 
   // The totals are as they were, and the first list's first candidate is the leader again.
-  spec totals = start.standings(prompt, candidates, now)
   prove if not candidates.is_empty() { before == after } by {
     ordering.ranking_is_steady(
       candidates,
-      totals,
-      start.leader(prompt),
-      undone.leader(prompt),
-      start.margin(prompt, now),
-      undone.margin(prompt, now),
-      before,
-      after,
+      start.ranking(prompt, candidates, now, before),
+      undone.ranking(prompt, candidates, now, after),
     )
   }
 

@@ -130,7 +130,7 @@ pub fn Picks.rerank(
   claim if candidates.is_empty() {
     identical(self, old self)
   } else {
-    (old self).ranks(Prompt.of(query, context), candidates, now, result)
+    (old self).ranking(Prompt.of(query, context), candidates, now, result).is_of(candidates)
       and @leader(Prompt.of(query, context)) == result[0].id
       and @leaders.keeps_others_of(old @leaders, Prompt.of(query, context))
   }
@@ -330,20 +330,19 @@ internal spec fn Picks.is_new_lead(self, prompt: Prompt) -> Bool {
   @last_pick is some(last) and last.new_leads.has(prompt)
 }
 
-internal spec fn Picks.ranks(
+internal spec fn Picks.ranking(
   self,
   prompt: Prompt,
   candidates: [Candidate],
   now: Moment,
   shown: [Candidate],
-) -> Bool {
-  ordering.is_ranking(
-    candidates,
-    @standings(prompt, candidates, now),
-    @leader(prompt),
-    @margin(prompt, now),
+) -> ordering.Ranking {
+  ordering.Ranking {
+    totals: @standings(prompt, candidates, now),
+    leader: @leader(prompt),
+    margin: @margin(prompt, now),
     shown,
-  )
+  }
 }
 
 internal spec fn Picks.differs_only_in_leads(self, other: Picks) -> Bool {
