@@ -5,34 +5,94 @@ import ./ordering
 import ./prompts { Prompt, Spelling }
 import ./remembered_picks { Candidate, Entry, Picks, Selection, Settings }
 
+// A standing is in 1024ths of a point. The laws don't take that from ordering.stet, so that a slip
+// there can't change what they say.
+const point = 1024
+
+// The arguments of a call to `pick`.
+pub data Pick { query: Text, item: Text, context: Text, at: Moment }
+
+// The arguments of a call to `rerank`.
+pub data Showing { query: Text, context: Text, candidates: List<Candidate>, at: Moment }
+
 // Returns the list as it's shown before and after a pick.
 pub fn rerank_around_pick(
   edit picks: Picks,
-  query: Str,
-  item: Str,
-  context: Str,
+  pick: Pick,
   candidates: [Candidate],
-  at: Moment,
   now: Moment,
 ) -> (List<Candidate>, List<Candidate>) {
   claim is_permutation(result.0, candidates) and is_permutation(result.1, candidates)
+  claim is_no_lower(pick.item, result.0, result.1)
 
-  // Wherever the item was, it's now there or higher.
-  claim every place, candidate in result.0 {
+  spec start = picks
+  before = picks.rerank(pick.query, candidates, pick.context, now)
+  picks.pick(pick.query, pick.item, pick.context, pick.at)
+  spec picked = picks
+  after = picks.rerank(pick.query, candidates, pick.context, now)
+
+  spec prompt = Prompt.of(pick.query, pick.context)
+  proof support_never_lowers(pick.item, start, picked, prompt, candidates, now, before, after)
+  (before, after)
+}
+
+// Returns the list as it would be shown without a pick and with it, while there's room. README.md
+// says how it can differ once the memory is full.
+pub fn rerank_without_and_with_pick(
+  picks: Picks,
+  pick: Pick,
+  candidates: [Candidate],
+  now: Moment,
+) -> (List<Candidate>, List<Candidate>) {
+  require picks.memory_count() < picks.limit()
+  claim is_no_lower(pick.item, result.0, result.1)
+
+  var unchanged = copy picks, changed = copy picks
+  changed.pick(pick.query, pick.item, pick.context, pick.at)
+  spec picked = changed
+  before = unchanged.rerank(pick.query, candidates, pick.context, now)
+  after = changed.rerank(pick.query, candidates, pick.context, now)
+
+  spec prompt = Prompt.of(pick.query, pick.context)
+  proof support_never_lowers(pick.item, picks, picked, prompt, candidates, now, before, after)
+  (before, after)
+}
+
+// Wherever the item was, it's now there or higher.
+spec fn is_no_lower(item: Str, before: [Candidate], after: [Candidate]) -> Bool {
+  every place, candidate in before {
     if candidate.id == item {
-      result.1.size == result.0.size and any higher in 0..=place { result.1[higher].id == item }
+      after.size == before.size and any higher in 0..=place { after[higher].id == item }
     }
   }
+}
 
-  spec prompt = Prompt.of(query, context)
-  spec start = picks
-  before = picks.rerank(query, candidates, context, now)
-  picks.pick(query, item, context, at)
-  spec picked = picks
-  after = picks.rerank(query, candidates, context, now)
+// Support that has only moved toward an item has raised only its standing, which can't move it
+// down.
+proof fn support_never_lowers(
+  item: Str,
+  start: Picks,
+  picked: Picks,
+  prompt: Prompt,
+  candidates: [Candidate],
+  now: Moment,
+  before: [Candidate],
+  after: [Candidate],
+) {
+  spec from = start.ranking(prompt, candidates, now, before)
+  spec to = picked.ranking(prompt, candidates, now, after)
 
-  spec from = start.standings(prompt, candidates, now)
-  spec to = picked.standings(prompt, candidates, now)
+  require picked.pick_points == start.pick_points
+  require every id: Text {
+    gain = picked.support(id, prompt, now) - start.support(id, prompt, now)
+    if id == item { gain >= 0 } else { gain <= 0 }
+  }
+
+  require before.size == 0 or (from.is_of(candidates) and to.is_of(candidates))
+  require before.size == 0 or to.follows(from) or to.differs_only_for(item, from, candidates)
+
+  claim is_no_lower(item, before, after)
+
   prove every candidate in candidates {
     if candidate.id == item {
       picked.standing(candidate, prompt, now) >= start.standing(candidate, prompt, now)
@@ -41,76 +101,14 @@ pub fn rerank_around_pick(
     }
   }
 
-  // The pick has raised only this item's standing, which can't move it down.
-  prove ordering.favors(item, candidates, from, to)
+  prove ordering.favors(item, candidates, from.totals, to.totals)
   prove every place, candidate in before {
     if candidate.id == item {
       after.size == before.size and any higher in 0..=place { after[higher].id == item }
     }
   } by {
-    ordering.favored_item_never_sinks(
-      item,
-      candidates,
-      start.ranking(prompt, candidates, now, before),
-      picked.ranking(prompt, candidates, now, after),
-      place,
-    )
+    ordering.favored_item_never_sinks(item, candidates, from, to, place)
   }
-
-  (before, after)
-}
-
-// Returns the list as it would be shown without a pick and with it, while there's room. README.md
-// says how it can differ once the memory is full.
-pub fn rerank_without_and_with_pick(
-  picks: Picks,
-  query: Str,
-  item: Str,
-  context: Str,
-  candidates: [Candidate],
-  at: Moment,
-  now: Moment,
-) -> (List<Candidate>, List<Candidate>) {
-  require picks.memory_count() < picks.limit()
-  claim every place, candidate in result.0 {
-    if candidate.id == item {
-      result.1.size == result.0.size and any higher in 0..=place { result.1[higher].id == item }
-    }
-  }
-
-  var unchanged = copy picks, changed = copy picks
-  changed.pick(query, item, context, at)
-  spec picked = changed
-  before = unchanged.rerank(query, candidates, context, now)
-  after = changed.rerank(query, candidates, context, now)
-
-  spec prompt = Prompt.of(query, context)
-  spec from = picks.standings(prompt, candidates, now)
-  spec to = picked.standings(prompt, candidates, now)
-  prove every candidate in candidates {
-    if candidate.id == item {
-      picked.standing(candidate, prompt, now) >= picks.standing(candidate, prompt, now)
-    } else {
-      picked.standing(candidate, prompt, now) == picks.standing(candidate, prompt, now)
-    }
-  }
-
-  prove ordering.favors(item, candidates, from, to)
-  prove every place, candidate in before {
-    if candidate.id == item {
-      after.size == before.size and any higher in 0..=place { after[higher].id == item }
-    }
-  } by {
-    ordering.favored_item_never_sinks(
-      item,
-      candidates,
-      picks.ranking(prompt, candidates, now, before),
-      picked.ranking(prompt, candidates, now, after),
-      place,
-    )
-  }
-
-  (before, after)
 }
 
 // Returns the list as it's shown after an item has been picked `root` times `root` times at once.
@@ -132,7 +130,7 @@ pub fn rerank_after_habit(
   // Whatever was remembered, it's first once those picks alone take it clear of the others.
   claim if (every rival in candidates {
     rival.id == favorite.id
-      or start.standing(rival, prompt, now) < 1024 * (earned - start.lead_margin)
+      or start.standing(rival, prompt, now) < point * (earned - start.lead_margin)
   }) {
     result[0].id == favorite.id
   }
@@ -147,7 +145,7 @@ pub fn rerank_after_habit(
     root,
     start.pick_points,
   )
-  prove picked.standing(favorite, prompt, now) >= 1024 * earned
+  prove picked.standing(favorite, prompt, now) >= point * earned
   prove every rival in candidates {
     rival.id == favorite.id
       or picked.standing(rival, prompt, now) <= start.standing(rival, prompt, now)
@@ -231,10 +229,8 @@ pub fn count_picks(first: Time, rest: [Time]) -> Count {
   count
 }
 
-pub data Report { query: Text, item: Text, context: Text, at: Moment }
-
 // Returns the picks after some have been reported, with any dates and any limit.
-pub fn pick_afresh(settings: Settings, reports: [Report], item: Str, now: Moment) -> Picks {
+pub fn pick_afresh(settings: Settings, reports: [Pick], item: Str, now: Moment) -> Picks {
   // All of an item's memories together weigh no more than its picks would fresh.
   spec time = Time.of(now, settings.half_life)
   claim result.remembered()
@@ -302,25 +298,26 @@ pub fn rerank_twice(
   (before, after)
 }
 
-// Some candidates, and when they were shown.
-pub data Offer { candidates: List<Candidate>, at: Moment } where not candidates.is_empty()
-
 // Shows one list after another at a query and context, and returns what came first in each.
 pub fn rerank_repeatedly(
   edit picks: Picks,
   query: Str,
   context: Str,
-  offers: [Offer],
+  lists: [Showing],
 ) -> List<Candidate> {
+  require every list in lists {
+    list.query == query and list.context == context and not list.candidates.is_empty()
+  }
+
   spec prompt = Prompt.of(query, context)
   spec start = old picks
-  claim result.size == offers.size
+  claim result.size == lists.size
 
   // Nothing stays first through a half-life of lists in which it's behind.
-  claim if are_all_behind(start, prompt, offers, result) {
-    every later in 0..offers.size {
+  claim if are_all_behind(start, prompt, lists, result) {
+    every later in 0..lists.size {
       every earlier in 0..later {
-        not start.is_half_life_on(offers[earlier].at, offers[later].at)
+        not start.is_half_life_on(lists[earlier].at, lists[later].at)
       }
     }
   }
@@ -329,31 +326,36 @@ pub fn rerank_repeatedly(
   _ = Prompt.of(query, context)
 
   var firsts = List<Candidate>()
-  for done, offer in offers {
+  for done, list in lists {
     invariant firsts.size == done
-    invariant if are_all_behind(start, prompt, offers, firsts) {
+    invariant if are_all_behind(start, prompt, lists, firsts) {
       every later in 0..done {
         picks.behind_since(prompt) is some(since)
-          and since <= offers[later].at
+          and since <= lists[later].at
           and every earlier in 0..later {
-            not start.is_half_life_on(offers[earlier].at, offers[later].at)
+            not start.is_half_life_on(lists[earlier].at, lists[later].at)
           }
       }
     }
 
-    firsts.push(picks.rerank(query, offer.candidates, context, offer.at)[0])
+    firsts.push(picks.rerank(query, list.candidates, context, list.at)[0])
   }
 
   firsts
 }
 
-spec fn are_all_behind(picks: Picks, prompt: Prompt, offers: [Offer], firsts: [Candidate]) -> Bool {
-  firsts.size <= offers.size and every index, first in firsts {
-    not is_within(picks, prompt, offers[index].at, first, offers[index].candidates, 0)
+spec fn are_all_behind(
+  picks: Picks,
+  prompt: Prompt,
+  lists: [Showing],
+  firsts: [Candidate],
+) -> Bool {
+  firsts.size <= lists.size and every index, first in firsts {
+    not is_within(picks, prompt, lists[index].at, first, lists[index].candidates, 0)
   }
 }
 
-// A standing is in 1024ths of a point.
+// Whether no rival stands more than this many points above the candidate.
 spec fn is_within(
   picks: Picks,
   prompt: Prompt,
@@ -363,7 +365,7 @@ spec fn is_within(
   points: Int,
 ) -> Bool {
   every rival in rivals {
-    picks.standing(rival, prompt, now) <= picks.standing(candidate, prompt, now) + 1024 * points
+    picks.standing(rival, prompt, now) <= picks.standing(candidate, prompt, now) + point * points
   }
 }
 
@@ -372,7 +374,7 @@ pub fn forget(edit picks: Picks, item: Str) {
   claim every candidate: Candidate, prompt: Prompt, now: Moment {
     picks.standing(candidate, prompt, now)
       == if candidate.id == item {
-        1024 * candidate.score
+        point * candidate.score
       } else {
         (old picks).standing(candidate, prompt, now)
       }
@@ -387,35 +389,37 @@ pub fn forget(edit picks: Picks, item: Str) {
   picks.forget(item)
 }
 
-// A list was shown, and then an item may have been picked.
-pub data Visit { query: Text, context: Text, candidates: List<Candidate>, item: Text?, at: Moment }
-
 // Returns the picks after some visits and then forgetting an item, and those after the same visits
 // without its picks. Their leaders may differ, since they showed different lists.
-pub fn forget_or_never_pick(settings: Settings, visits: [Visit], forgotten: Str) -> (Picks, Picks) {
+// In each visit a list is shown, and then an item may be picked.
+pub fn forget_or_never_pick(
+  settings: Settings,
+  visits: [(Showing, Text?)],
+  forgotten: Str,
+) -> (Picks, Picks) {
   require visits.size <= settings.limit
   claim result.0.remembered() == result.1.remembered()
 
   var picks = Picks.new(settings), without = Picks.new(settings)
-  for done, visit in visits {
+  for done, (list, choice) in visits {
     invariant picks.remembered().size <= done
     invariant picks.remembered().filter(memory => memory.item != forgotten) == without.remembered()
 
-    _ = picks.rerank(visit.query, visit.candidates, visit.context, visit.at)
-    _ = without.rerank(visit.query, visit.candidates, visit.context, visit.at)
-    item = visit.item else continue
+    _ = picks.rerank(list.query, list.candidates, list.context, list.at)
+    _ = without.rerank(list.query, list.candidates, list.context, list.at)
+    item = choice else continue
     spec before = picks.remembered()
-    picks.pick(visit.query, item, visit.context, visit.at)
-    spec prompt = Prompt.of(visit.query, visit.context)
+    picks.pick(list.query, item, list.context, list.at)
+    spec prompt = Prompt.of(list.query, list.context)
     proof memories.pick_ignores_other_items(
       before,
       item,
       prompt,
-      prompt.other_spelling(visit.query),
-      Time.of(visit.at, settings.half_life),
+      prompt.other_spelling(list.query),
+      Time.of(list.at, settings.half_life),
       forgotten,
     )
-    if item != forgotten { without.pick(visit.query, item, visit.context, visit.at) }
+    if item != forgotten { without.pick(list.query, item, list.context, list.at) }
   }
 
   picks.forget(forgotten)
@@ -446,37 +450,20 @@ pub fn list_around_erase(
 }
 
 // Returns the whole history after a pick.
-pub fn list_after_pick(
-  edit picks: Picks,
-  query: Str,
-  item: Str,
-  context: Str,
-  at: Moment,
-  now: Moment,
-) -> List<Entry> {
-  claim if prompts.fits_whole(query) {
+pub fn list_after_pick(edit picks: Picks, pick: Pick, now: Moment) -> List<Entry> {
+  claim if prompts.fits_whole(pick.query) {
     any entry in result {
-      entry.item == item and entry.context == context and entry.typed == query
+      entry.item == pick.item and entry.context == pick.context and entry.typed == pick.query
     }
   }
 
-  picks.pick(query, item, context, at)
+  picks.pick(pick.query, pick.item, pick.context, pick.at)
   picks.list(Selection {}, now)
 }
 
-// A list that's shown, with nothing picked from it.
-pub data Showing { query: Text, context: Text, candidates: List<Candidate>, at: Moment }
-
 // Picks an item, shows any lists, and then undoes the pick.
-pub fn pick_and_undo(
-  edit picks: Picks,
-  query: Str,
-  item: Str,
-  context: Str,
-  at: Moment,
-  between: [Showing],
-) -> Bool {
-  spec prompt = Prompt.of(query, context)
+pub fn pick_and_undo(edit picks: Picks, pick: Pick, between: [Showing]) -> Bool {
+  spec prompt = Prompt.of(pick.query, pick.context)
   claim result and picks.remembered() == (old picks).remembered()
   claim picks.settings() == (old picks).settings()
   claim picks.leads().get(prompt) == (old picks).leads().get(prompt)
@@ -484,16 +471,20 @@ pub fn pick_and_undo(
   // The item is left with no lead that it didn't have.
   spec had = (old picks).leads()
   claim if had.are_distinct() {
-    every lead in picks.leads().all { lead.item != item or had.has_lead(lead.prompt, item) }
+    every lead in picks.leads().all {
+      lead.item != pick.item or had.has_lead(lead.prompt, pick.item)
+    }
   }
 
-  picks.pick(query, item, context, at)
+  picks.pick(pick.query, pick.item, pick.context, pick.at)
   spec picked = picks
   for showing in between {
     invariant picks.differs_only_in_leads(picked)
     invariant if had.are_distinct() {
       picks.leads().are_distinct() and every lead in picks.leads().all {
-        lead.item != item or picks.is_new_lead(lead.prompt) or had.has_lead(lead.prompt, item)
+        lead.item != pick.item
+          or picks.is_new_lead(lead.prompt)
+          or had.has_lead(lead.prompt, pick.item)
       }
     }
 
@@ -506,22 +497,19 @@ pub fn pick_and_undo(
 // Returns the list that an item was picked from, and the same list after the pick is undone.
 pub fn rerank_around_undo(
   edit picks: Picks,
-  query: Str,
-  item: Str,
-  context: Str,
+  pick: Pick,
   candidates: [Candidate],
-  at: Moment,
   between: [Showing],
   now: Moment,
 ) -> (List<Candidate>, List<Candidate>) {
   claim result.0 == result.1
 
-  spec prompt = Prompt.of(query, context)
+  spec prompt = Prompt.of(pick.query, pick.context)
   spec start = picks
-  before = picks.rerank(query, candidates, context, now)
-  _ = pick_and_undo(edit picks, query, item, context, at, between)
+  before = picks.rerank(pick.query, candidates, pick.context, now)
+  _ = pick_and_undo(edit picks, pick, between)
   spec undone = picks
-  after = picks.rerank(query, candidates, context, now)
+  after = picks.rerank(pick.query, candidates, pick.context, now)
 
   // The totals are as they were, and the first list's first candidate is the leader again.
   prove if not candidates.is_empty() { before == after } by {

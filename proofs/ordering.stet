@@ -34,12 +34,17 @@ spec fn Ranking.starts_at(self, candidates: [Candidate], first: Int) -> Bool {
 }
 
 // Whether this has the earlier ranking's first item as its leader, and no less of a margin.
-spec fn Ranking.follows(self, earlier: Ranking) -> Bool {
+pub spec fn Ranking.follows(self, earlier: Ranking) -> Bool {
   earlier.shown.size > 0 and @leader == earlier.shown[0].id and @margin >= earlier.margin
 }
 
 // Whether this has the same leader, margin and totals as the other, apart from one item's totals.
-spec fn Ranking.differs_only_for(self, item: Str, other: Ranking, candidates: [Candidate]) -> Bool {
+pub spec fn Ranking.differs_only_for(
+  self,
+  item: Str,
+  other: Ranking,
+  candidates: [Candidate],
+) -> Bool {
   @leader == other.leader and @margin == other.margin and every at, candidate in candidates {
     candidate.id == item or @totals.get(at) == other.totals.get(at)
   }
