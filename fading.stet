@@ -15,6 +15,10 @@ pub const one_pick = 1 << 20
 // A count stops growing at about a billion fresh picks.
 pub const max_weight = 1 << 50
 
+// A pick can join a count this many periods after its latest. One that's later still may come from
+// a wrong clock, and moving the count on that far would halve its weight away.
+const max_periods_between_picks = 16
+
 pub type Weight = Int where 0 <= it <= max_weight
 pub type HalfLife = Duration where it >= 1ms
 
@@ -36,7 +40,12 @@ pub fn Time.of(moment: Moment, half_life: HalfLife) -> Time {
 // Some picks, and what they weighed at the start of the latest one's period.
 //
 // A count doesn't keep each pick's date, so it overestimates those that aren't due yet. The ceiling
-// is what they'd all weigh fresh. An earlier save doesn't say how many there were, so it has none.
+// is what they'd all weigh fresh.
+//
+// A ceiling of `max_weight` means no ceiling: no weight is over it, and another pick leaves it as
+// it is. An earlier save's counts get that, since it doesn't say how many picks they had. The
+// default has no name of its own because rewording a saved type makes every caller run
+// `stet accept`.
 pub data Count { weight: Weight, period: Period, past: Past? = none, ceiling: Weight = max_weight }
   where past is not some(earlier) or earlier.period < period
 
@@ -70,8 +79,17 @@ pub fn Count.with_pick(self, at: Time) -> Count {
   Count { weight, period, past, ceiling: min(@ceiling + one_pick, max_weight) }
 }
 
+// Returns the count's past with a pick from before its latest period. With that past, the count
+// weighs no less at any time, and a whole pick more at the pick's own. `pick_always_adds_weight`
+// proves both.
 fn Count.past_with_pick(self, at: Time) -> Past {
+  require at.period < @period
+
+  // This is the weight at the start of the pick's period, with the pick.
   weight = plus_pick(@estimate_at(Time { period: at.period, tick: 0 }), at.period, at)
+
+  // The pick is from before the past's own period, where only a summary is kept. So it raises the
+  // peak, and what's left of it by that period goes on the exact weight.
   if @past is some(past) and past.period > at.period {
     return Past {
       weight: plus_pick(past.weight, past.period, at),
@@ -81,7 +99,8 @@ fn Count.past_with_pick(self, at: Time) -> Past {
     }
   }
 
-  // A weight from the future doesn't fade during a period, and the pick has to go on top of that.
+  // Otherwise the pick's period becomes the past's own. What the count weighed there may have come
+  // from the future, and that doesn't fade during a period, so the pick has to go on top of it.
   on_top = plus_pick(unfaded(@estimate_at(at), at), at.period, at)
   @past_up_to(max(weight, on_top), at.period)
 }
@@ -100,14 +119,17 @@ fn Count.past_up_to(self, weight: Weight, period: Period) -> Past {
 // Whether a pick is close enough to be added. One from any other time is better off in a count of
 // its own, since a count only has a summary of its past.
 pub fn Count.can_take_pick(self, at: Time) -> Bool {
-  not @is_far_ahead_of(at) and at.period - @period <= 16
+  not @is_far_ahead_of(at) and at.period - @period <= max_periods_between_picks
 }
 
 // A pick from the period just before the latest is only slightly late.
 pub fn Count.is_far_ahead_of(self, at: Time) -> Bool { @period > at.period + 1 }
 
+// Returns what the picks weigh, for ranking, listing and discarding.
 pub fn Count.weight_at(self, now: Time) -> Weight { min(@estimate_at(now), @ceiling) }
 
+// Returns the weight before the ceiling is applied. That only differs from `weight_at` if some pick
+// is dated after `now`, when it can be more than all the picks would weigh fresh.
 fn Count.estimate_at(self, now: Time) -> Weight {
   weight = faded(@weight, @period, now)
   if now.period < @period and @past is some(past) {
