@@ -6,6 +6,7 @@ import ./memories { Limit }
 import ./ordering { Points }
 import ./prompts { Prompt }
 import ./selections { Matcher }
+import ./starts { goes_before, is_start_of, is_start_of_any }
 
 // `behind_since` is the start of its wait. It's none unless it was behind in the last list.
 pub data Leader { prompt: Prompt, item: Text, behind_since: Moment? = none }
@@ -110,17 +111,18 @@ pub fn Leaders.erase(edit self, matcher: Matcher) {
 
 // Removes the leaders at these prompts, and at every start of them.
 pub fn Leaders.remove_at_starts_of(edit self, take prompts: List<Prompt>) {
-  claim @all
-    == (old @all).filter(leader => not (old prompts).any(whole => leader.prompt.is_start_of(whole)))
+  claim @all == (old @all).filter(
+    leader => not (old prompts).any(whole => is_start_of(leader.prompt, whole))
+  )
   claim if (old self).are_distinct() { @are_distinct() }
 
-  prompts.sort_with((a, b) => a.goes_before(b))
+  prompts.sort_with(goes_before)
   prove every leader in @all {
-    leader.prompt.is_start_of_any(prompts)
-      == (old prompts).any(whole => leader.prompt.is_start_of(whole))
+    is_start_of_any(leader.prompt, prompts)
+      == (old prompts).any(whole => is_start_of(leader.prompt, whole))
   }
 
-  @all.retain(leader => not leader.prompt.is_start_of_any(prompts))
+  @all.retain(leader => not is_start_of_any(leader.prompt, prompts))
 }
 
 // Whether `shown` is now the most recent, and the other prompts keep their leaders and their order.

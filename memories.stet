@@ -3,8 +3,9 @@ part proofs/memories
 
 import bytes { Bytes }
 import ./fading { Count, Time, Weight, max_weight, one_pick }
-import ./prompts { Prompt, Spelling, full_share }
+import ./prompts { Prompt, Spelling }
 import ./selections { Matcher }
+import ./shares { full_share }
 
 pub type Limit = Int where it >= 1
 
@@ -304,7 +305,7 @@ fn Memory.can_take_pick(self, item: Str, prompt: Prompt, at: Time) -> Bool {
 }
 
 fn Memory.supports(self, item: Str, prompt: Prompt) -> Bool {
-  @item == item and @prompt.share_with(prompt) > 0
+  @item == item and shares.between(@prompt, prompt) > 0
 }
 
 fn Memory.weight_for(self, prompt: Prompt, now: Time) -> Weight {
@@ -315,6 +316,6 @@ fn Memory.weight_for(self, prompt: Prompt, now: Time) -> Weight {
     or prompt.query.starts_with(@prompt.query)
     or result == 0
 
-  share = @prompt.share_with(prompt)
+  share = shares.between(@prompt, prompt)
   if share == 0 { 0 } else { @picks.weight_at(now) * share / full_share }
 }

@@ -1,10 +1,5 @@
-// Decides how much a pick that was made at one prompt counts at another.
+// Turns what was typed into the query that's kept, by folding it and cutting it.
 import unicode
-
-// Shares are in thousandths of a pick.
-pub const full_share = 1000
-
-pub type Share = Int where 0 <= it <= full_share
 
 // Only this many characters of a query count, so that a huge paste isn't kept or saved.
 const max_query_length = 500
@@ -91,50 +86,4 @@ fn length_before_cut(text: Str) -> Size {
   }
 
   text.char_count()
-}
-
-// Whether this is the other's query or a start of it, in the same context.
-pub fn Prompt.is_start_of(self, other: Prompt) -> Bool {
-  @context == other.context and other.query.starts_with(@query)
-}
-
-pub fn Prompt.goes_before(self, other: Prompt) -> Bool {
-  if @context == other.context { @query < other.query } else { @context < other.context }
-}
-
-// Whether this is a start of any of the prompts. They're sorted so that it needn't try them all.
-pub fn Prompt.is_start_of_any(self, sorted: [Prompt]) -> Bool {
-  proved require every later in 0..sorted.size {
-    every earlier in 0..later { not sorted[later].goes_before(sorted[earlier]) }
-  }
-
-  claim result == sorted.any(whole => @is_start_of(whole))
-
-  // Those that start with this one come straight after where it would go.
-  at = sorted.partition_point(other => other.goes_before(self))
-  sorted.get(at) is some(next) and @is_start_of(next)
-}
-
-pub fn Prompt.share_with(self, other: Prompt) -> Share {
-  // A pick counts in full at its own prompt, at most half at another, and not at an unrelated one.
-  claim if self == other { result == full_share } else { result <= full_share / 2 }
-  claim @query.starts_with(other.query) or other.query.starts_with(@query) or result == 0
-
-  share = query_share(@query, other.query)
-  if @context == other.context { share } else { share / 4 }
-}
-
-fn query_share(a: Str, b: Str) -> Share {
-  if a == b { return full_share }
-  if a.starts_with(b) { return prefix_share(b, a) }
-  if b.starts_with(a) { return prefix_share(a, b) }
-  0
-}
-
-// Adding one to each length lets the empty query share with every other. The halving keeps what
-// was picked for this very query well ahead of what was picked for its neighbors.
-fn prefix_share(prefix: Str, whole: Str) -> Share {
-  require whole.starts_with(prefix)
-
-  Int(i128(full_share / 2) * (prefix.char_count() + 1) / (whole.char_count() + 1))
 }
