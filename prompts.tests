@@ -27,7 +27,7 @@ test "whatever is typed, just its first 500 characters are kept, with no whitesp
   expect Prompt.of(typed, "").query.char_list() == kept
 }
 
-fn spelling_of(typed: Str) -> Text { Prompt.of(typed, "").spelling(typed) }
+fn spelling_of(typed: Str) -> Text { Prompt.of(typed, "").spelling_to_show(typed) }
 
 fn capitals(count: Int) -> Text { "X".repeat(count) }
 

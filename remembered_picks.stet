@@ -106,12 +106,12 @@ pub fn Picks.pick(edit self, query: Str, item: Str, context: Str, at: Moment) {
     @limit(),
     item,
     Prompt.of(query, context),
-    Prompt.of(query, context).other_spelling(query),
+    Prompt.of(query, context).spelling_to_store(query),
     Time.of(at, @half_life),
   )
 
   prompt = Prompt.of(query, context)
-  change = @memories.record(item, prompt, prompt.other_spelling(query), Time.of(at, @half_life))
+  change = @memories.record(item, prompt, prompt.spelling_to_store(query), Time.of(at, @half_life))
   @last_pick = LastPick.new(item, prompt, change, @leaders)
 }
 

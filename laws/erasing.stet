@@ -47,7 +47,7 @@ pub fn forget_or_never_pick(
       before,
       item,
       prompt,
-      prompt.other_spelling(list.query),
+      prompt.spelling_to_store(list.query),
       Time.of(list.at, settings.half_life),
       forgotten,
     )
