@@ -117,6 +117,8 @@ pub fn Leaders.remove_at_starts_of(edit self, take prompts: List<Prompt>) {
   claim if (old self).are_distinct() { @are_distinct() }
 
   prompts.sort_with(goes_before)
+
+  // Searching the sorted prompts finds just what trying them all would.
   prove every leader in @all {
     is_start_of_any(leader.prompt, prompts)
       == (old prompts).any(whole => is_start_of(leader.prompt, whole))

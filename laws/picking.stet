@@ -87,6 +87,7 @@ proof fn support_never_lowers(
     }
   }
 
+  // So the second ranking favors the item.
   prove ordering.favors(item, candidates, from.totals, to.totals)
   prove every place, candidate in before {
     if candidate.id == item {
