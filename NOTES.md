@@ -13,7 +13,7 @@
 10. If I rerank, pick and undo, I get back the list that I picked from, for the same query, context, candidates and moment. That's so whatever was shown between the pick and the undo, even when the memory is full.
 11. Erasing removes exactly the memories that the same selection lists, and nothing that I erase or forget stays in the save, or comes back by undo. If I erase a memory by its query, no leader in its context keeps that query or any start of it.
 
-They all hold for long queries too, and after an earlier save is loaded. "Limits" in README.md says where they stop.
+They all hold for long queries too, and after an earlier save is loaded. "Limits" and "Upgrading" in README.md say where they stop.
 
 ## Other rules
 - Candidates that tie keep the caller's order. Those that share an id all come back, and each gets that id's credit. A leader is behind only if the best of those with its id is.

@@ -28,7 +28,7 @@ fn main() {
 }
 ```
 
-You supply the candidates, each with an id and a whole score, where higher is better. The context is any tag for where the user is, or `""`. Rerank only whole lists, since the package remembers what came first, and a partial list can choose that. demo/main.stet follows a palette as a habit forms and is replaced.
+You supply the candidates, each with an id and a whole score, where higher is better. The context is any tag for where the user is, or `""`. Rerank only whole lists, since the package remembers what came first, and a partial list can choose that. A save holds the queries that were typed, so keep it private. demo/main.stet follows a palette as a habit forms and is replaced.
 
 | Call | What it does |
 |-|-|
@@ -56,7 +56,7 @@ You can pass any of these settings, as in `Picks.new(Settings { limit: 200 })`. 
 | Setting | Default | What it is |
 |-|-|-|
 | `limit` | 1000 | The most memories to keep, and the most leaders. |
-| `half_life` | 14 days | How long a pick takes to lose half its weight, rounded down to whole milliseconds. |
+| `half_life` | 14 days | How long a pick takes to lose half its weight, and how long a leader can be behind, rounded down to whole milliseconds. |
 | `pick_points` | 20 | What one fresh pick adds to a score. |
 | `lead_margin` | 10 | How far behind a leader can be and still come first. |
 
@@ -65,7 +65,7 @@ These hold for every input. The proofs take "the same query" from the code, and 
 
 **Reranking**
 - It returns exactly the candidates that you supplied.
-- The leader holds and gives way as "Leaders" says below, and otherwise the best candidate comes first. So in a run of lists at one query and context, nothing stays first through a half-life in which it's behind.
+- The leader stays first while it's a candidate and nothing beats it by more than the margin, or by anything once its wait is over (see "Leaders"). Otherwise the best candidate comes first. So in a run of lists at one query and context, nothing stays first through a half-life in which it's behind.
 - A list changes no other leader, except to make room, and a pick changes none.
 - A memory counts in full for its own query and context, at most half for any other, and not at all where neither query is a prefix of the other.
 
@@ -74,12 +74,12 @@ These hold for every input. The proofs take "the same query" from the code, and 
 - At its own time, query and context, a pick adds at least one whole pick to its item, until that has 500 million. It adds nothing to any other item.
 - Enough picks put a candidate first. For n up to 20,000, n × n picks at one moment are enough if its score plus n × `pick_points` beats each rival's score and credit by more than the margin.
 - A pick adds or changes just one memory, of its own item, query and context, and adds none if it's near enough to join one (see "Dates").
-- Only a full memory discards one. That one weighs least as of the pick's date, and is the oldest of any with the same picks. The comparison leaves out the picked item's memories from two or more half-lives later.
-- Whatever their dates, a memory's picks never weigh more than they would fresh. Starting from `Picks.new`, nor do all of an item's memories together.
+- A memory is only discarded at the limit. It weighs least as of the pick's date, and is the oldest of any with the same picks. The comparison leaves out the picked item's memories from two or more half-lives later.
+- Whatever their dates, a memory's picks never weigh more than they would fresh, unless some came from an earlier save (see "Upgrading"). Starting from `Picks.new`, nor do all of an item's memories together.
 - A memory with no pick that's dated ahead loses half its weight in a half-life, to within rounding.
 
 **The history**
-- Listing returns just the memories that match, heaviest first, each with the weight that a ranking counts for it.
+- Listing returns just the memories that match, heaviest first, each with the weight that a ranking at its own query and context counts for it, rounded down.
 - After a pick, its memory gives the query just as it was typed, unless that's too long (see "Long queries"). Reranking changes no spelling, and the stored spellings change no credit, nor which memory a pick joins or discards.
 
 **Erasing, forgetting and undoing**
@@ -90,9 +90,9 @@ These hold for every input. The proofs take "the same query" from the code, and 
 - After erasing, forgetting or undoing, nothing is kept for undo until the next pick.
 
 **Sizes and settings**
-- There are never more memories or leaders than the limit, and your settings are the ones that these rules use.
+- There are never more memories or leaders than the limit, and these rules use your settings as you gave them.
 - No kept query or spelling is over 500 code points, even after loading. A query that you pass in is only cut if it counts as more, and its spelling holds nothing that was cut.
-- Loading leaves one leader for each query and context, the one that was shown last.
+- The step of loading that merges leaders leaves one for each query and context, the one that was shown last.
 - Nothing overflows or is indexed out of range.
 
 ## What's only tested
@@ -139,9 +139,9 @@ A selection may give an `item`, a `context` and a `query`, and all that it gives
 | `:starting_with("fi")` | starts with it, as "fi" and "file" do |
 | `:related_to("fi")` | starts with it or is a start of it, so "f" and "" too |
 
-Each row has an `item`, a `context`, a `weight` and two forms of its query. Show `typed`, which is the spelling of the last pick that was reported into the memory, such as " Straße". To select the row, pass back `query`, which is the form that's kept, such as "strasse".
+Each row has an `item`, a `context`, a `weight` and two forms of its query. Show `typed`, which is the spelling of the last pick that was reported into the memory, whatever its date, such as " Straße". To select the row, pass back `query`, which is the form that's kept, such as "strasse".
 
-The weight is what a ranking at the row's own query and context would count, in thousandths of a pick, rounded down. Rows that weigh 0 are listed too. Equal weights go by item, `query` and context, in code point order.
+The weight is in thousandths of a pick, and rows that weigh 0 are listed too. Equal weights go by item, `query` and context, in code point order.
 
 ### Erasing
 Erasing can't be undone, so list the selection first. It can match more than you meant:
@@ -149,7 +149,7 @@ Erasing can't be undone, so list the selection first. It can match more than you
 - A query's outer whitespace is dropped. So `:starting_with("git ")` takes "github" too, and `:starting_with(" ")` takes every query.
 - Every query is related to the empty one.
 
-Leaders hold the queries that were typed, even if nothing was picked, but they aren't listed or counted. Erasing removes those that match. If the selection gives a query, it also removes the leaders at each erased memory's query and at every start of it, in that memory's context, whichever item leads. Erasing by an item alone is the same as forgetting it.
+Leaders hold the queries that were typed, even if nothing was picked, but they aren't listed or counted. Erasing removes those that match, even when it returns 0. If the selection gives a query, it also removes the leaders at each erased memory's query and at every start of it, in that memory's context, whichever item leads. Erasing by an item alone is the same as forgetting it.
 
 To erase a secret, give its query, save again and replace the old bytes. Some traces can stay:
 - If nothing was picked, its shorter prefixes stay unless they match. `:related_to("hunter2")` takes them all, along with every habit at those prefixes and at the empty query.
